@@ -1,0 +1,59 @@
+// The tree that a settings file is read into, whatever its format.
+
+// The JSON library reads no deeper than this, and the functions that walk the tree recurse.
+pub const max_nesting = 10_000
+
+pub table Kind | noun: Str   | is_container: Bool {
+  string       | "string"    | false
+  number       | "number"    | false
+  boolean      | "boolean"   | false
+  null         | "null"      | false
+  statement    | "statement" | false
+  object       | "object"    | true
+  list         | "list"      | true
+  block        | "block"     | true
+}
+
+// `name` is empty for an item of a list. A block's `value` is the words between its name and its
+// brace, as in `location /api {`. `size` counts this entry and all that are nested in it.
+pub type Entry {
+  pub readonly kind: Kind,
+  pub readonly name: Text,
+  pub readonly value: Text,
+  pub readonly children: List<Entry>,
+  pub readonly size: Size,
+}
+  claim @size == 1 + @children.sum(child => child.size)
+
+pub fn Entry.new(
+  kind: Kind,
+  take name: Text,
+  take value: Text = "",
+  take children: List<Entry> = [],
+) -> Entry {
+  size = 1 + children.sum(child => child.size)
+  Entry { kind, name, value, children, size }
+}
+
+// An entry and where it is. `number` counts entries in the file's order, from 0 for the file as a
+// whole, and `index` is the entry's position among its siblings.
+pub data Place { entry: read Entry, number: Int, index: Int }
+
+pub fn Place.root(entry: Entry) -> Place { Place { entry, number: 0, index: 0 } }
+
+pub fn Place.children(self) -> List<Place> {
+  var places = List<Place>(), number = @number + 1
+  for index, entry in @entry.children {
+    places.push(Place { entry, number, index })
+    number += entry.size
+  }
+
+  places
+}
+
+test "entries are counted and numbered in the file's order" {
+  pair = Entry(:list, "pair", children: [Entry(:number, "", "1"), Entry(:number, "", "2")])
+  root = Entry(:object, "", children: [pair, Entry(:null, "last", "null")])
+  expect root.size == 5
+  expect Place.root(root).children().map(place => place.number) == [1, 4]
+}
