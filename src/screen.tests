@@ -1,0 +1,30 @@
+test "text is cut by columns, and never inside a wide character" {
+  expect fit("abcdef", 6) == "abcdef"
+  expect fit("abcdefg", 6) == "abc..."
+  expect fit("日本語日本語", 8) == "日本..."
+  expect fit("abcdefg", 2) == ".."
+  expect fit("abcdefg", 0) == ""
+}
+
+test "control codes and direction marks are escaped" {
+  expect printable("a\u{1b}[2J\t\u{9b}\u{202e}é") == `a\u001b[2J\u0009\u009b\u202eé`
+}
+
+test "an emoji is measured at its widest" {
+  expect width("❤\u{fe0f}") == 2
+  expect width("👍🏽") == 4
+}
+
+test "any text fits once it's cut" (text: Text, columns: u8) {
+  line = fit(text, columns)
+  expect is_showable(line, columns)
+  expect unicode.display_width(line) <= columns
+}
+
+test "a screen prints its rows" {
+  var screen = Screen(Dimensions { rows: 3, columns: 2 })
+  screen.add("ab")
+  screen.add("日")
+  expect screen.rows_left() == 1
+  expect screen.text() == "ab\n日\n"
+}
