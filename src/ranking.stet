@@ -1,0 +1,143 @@
+// Decides in what order the children of a container get a row.
+//
+// The order doesn't depend on the size of the screen, and the overview always shows a start of it.
+// That's what lets a label name a fold by how many siblings it leaves out.
+import ./entries { Kind, Place }
+import ./shapes { Shape, Shapes }
+
+// A shape is a main one if at least one in this many of its family have it.
+const main_shape_ratio = 10
+
+// Siblings that are the same sort of thing, though their shapes may differ, such as all the
+// `server` blocks. `name` is empty unless several siblings have it.
+pub data Family { kind: Kind, name: Text }
+
+// The siblings that have one shape. `size` counts their entries, and `turn` says how early their
+// example is shown.
+pub data Group { family: Family, count: Int = 0, size: Int = 0, turn: Int = 0 }
+
+pub data Sibling { place: Place, shape: Shape }
+
+// The first `groups.size` siblings are the examples, one for each shape.
+pub data Ranking { siblings: List<Sibling>, groups: Map<Shape, Group> }
+
+pub fn Ranking.group(self, sibling: Sibling) -> read Group {
+  @groups.get(sibling.shape) else panic("every sibling's shape has a group")
+}
+
+pub fn Ranking.is_example(self, rank: Int) -> Bool { rank < @groups.size }
+
+pub fn rank(parent: Place, shapes: Shapes) -> Ranking {
+  siblings = parent.children().map(place => Sibling { place, shape: shapes.of(place) })
+  groups = group_by_shape(siblings)
+  Ranking { siblings: in_order(siblings, groups), groups }
+}
+
+spec fn count_shape(siblings: [Sibling], shape: Shape) -> Int {
+  siblings.count(sibling => sibling.shape == shape)
+}
+
+fn in_order(take siblings: List<Sibling>, groups: Map<Shape, Group>) -> List<Sibling> {
+  from siblings
+  claim is_permutation(result, old siblings)
+
+  // However many are shown, if a unique shape is left out then no shape is shown twice.
+  claim every at, sibling in result {
+    if count_shape(old siblings, sibling.shape) == 1 {
+      every shape: Shape { count_shape(result[..at], shape) <= 1 }
+    }
+  }
+
+  var examples = List<Sibling>(), others = List<Sibling>(), seen = Set<Shape>()
+  for at, sibling in siblings {
+    invariant is_permutation(examples + others, siblings[..at])
+    invariant every shape: Shape { count_shape(examples, shape) == Int(seen.has(shape)) }
+    invariant every other in others { seen.has(other.shape) }
+
+    if seen.has(sibling.shape) { others.push(sibling) } else { examples.push(sibling) }
+    seen.add(sibling.shape)
+  }
+
+  examples.sort_by(sibling => example_priority(sibling, groups))
+  prove every at in 0..siblings.size {
+    if count_shape(siblings, (examples + others)[at].shape) == 1 {
+      every shape: Shape { count_shape((examples + others)[..at], shape) <= 1 }
+    }
+  } by {
+    unique_is_an_example(siblings, examples, others, at)
+  }
+
+  examples + others
+}
+
+// A sibling with a unique shape isn't among the others, so only examples come before it.
+proof fn unique_is_an_example(
+  siblings: [Sibling],
+  examples: [Sibling],
+  others: [Sibling],
+  at: Int,
+) {
+  require is_permutation(examples + others, siblings), 0 <= at < siblings.size
+  require every shape: Shape { count_shape(examples, shape) <= 1 }
+  require every other in others { count_shape(examples, other.shape) == 1 }
+  claim if count_shape(siblings, (examples + others)[at].shape) == 1 {
+    every shape: Shape { count_shape((examples + others)[..at], shape) <= 1 }
+  }
+
+  own = (examples + others)[at].shape
+  prove count_shape(siblings, own) == count_shape(examples + others, own)
+  if at >= examples.size {
+    prove count_shape(others, own) >= 1
+  } else {
+    prove (examples + others)[..at] == examples[..at]
+    prove examples == examples[..at] + examples[at..]
+  }
+}
+
+fn example_priority(sibling: Sibling, groups: Map<Shape, Group>) -> (Int, Int, Int) {
+  group = groups.get(sibling.shape) else panic("every sibling's shape has a group")
+  (group.turn, -group.size, sibling.place.index)
+}
+
+fn group_by_shape(siblings: [Sibling]) -> Map<Shape, Group> {
+  var name_counts = Map<Text, Int>()
+  for sibling in siblings { name_counts.increment(sibling.place.entry.name) }
+
+  var groups = Map<Shape, Group>()
+  for sibling in siblings {
+    entry = sibling.place.entry
+    name: Text = if name_counts.get(entry.name) == 1 { "" } else { entry.name }
+    edit group =
+      groups.get_or_insert(sibling.shape, Group { family: Family { kind: entry.kind, name } })
+    group.count += 1
+    group.size += entry.size
+  }
+
+  for _, family in groups.entry_list().group_by(member => member.value.family) {
+    for (shape, turn) in turns(family) {
+      edit group = groups.get(shape) else panic("a family is made from the groups")
+      group.turn = turn
+    }
+  }
+
+  groups
+}
+
+// Within a family, the main shapes (commonest first) take turns with the others (rarest first). So
+// a few rows show both what's usual and what isn't, and no family crowds out another.
+fn turns(family: [MapEntry<Shape, Group>]) -> List<(Shape, Int)> {
+  members = family.sum(group => group.value.count)
+  var result = List<(Shape, Int)>(), rare = List<MapEntry<Shape, Group>>()
+  for place, group in family.sorted_by(group => -group.value.count) {
+    count = group.value.count
+    if count > 1 and (place == 0 or count * main_shape_ratio >= members) {
+      result.push((group.key, 2 * place))
+    } else {
+      rare.push(group)
+    }
+  }
+
+  rare.sort_by(group => (group.value.count, -group.value.size))
+  for place, group in rare { result.push((group.key, 2 * place + 1)) }
+  result
+}
