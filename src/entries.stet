@@ -42,8 +42,13 @@ pub data Place { entry: read Entry, number: Int, index: Int }
 pub fn Place.root(entry: Entry) -> Place { Place { entry, number: 0, index: 0 } }
 
 pub fn Place.children(self) -> List<Place> {
+  claim result.sum(place => place.entry.size) == @entry.size - 1
+
   var places = List<Place>(), number = @number + 1
   for index, entry in @entry.children {
+    invariant places.sum(place => place.entry.size)
+      == @entry.children[..index].sum(child => child.size)
+
     places.push(Place { entry, number, index })
     number += entry.size
   }

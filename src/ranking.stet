@@ -19,7 +19,12 @@ pub data Group { family: Family, count: Int = 0, size: Int = 0, turn: Int = 0 }
 pub data Sibling { place: Place, shape: Shape }
 
 // The first `groups.size` siblings are the examples, one for each shape.
-pub data Ranking { siblings: List<Sibling>, groups: Map<Shape, Group> }
+pub type Ranking {
+  pub readonly parent: Place,
+  pub readonly siblings: List<Sibling>,
+  pub readonly groups: Map<Shape, Group>,
+}
+  claim @siblings.sum(sibling => sibling.place.entry.size) == @parent.entry.size - 1
 
 pub fn Ranking.group(self, sibling: Sibling) -> read Group {
   @groups.get(sibling.shape) else panic("every sibling's shape has a group")
@@ -28,9 +33,11 @@ pub fn Ranking.group(self, sibling: Sibling) -> read Group {
 pub fn Ranking.is_example(self, rank: Int) -> Bool { rank < @groups.size }
 
 pub fn rank(parent: Place, shapes: Shapes) -> Ranking {
+  from parent
+
   siblings = parent.children().map(place => Sibling { place, shape: shapes.of(place) })
   groups = group_by_shape(siblings)
-  Ranking { siblings: in_order(siblings, groups), groups }
+  Ranking { parent, siblings: in_order(siblings, groups), groups }
 }
 
 spec fn count_shape(siblings: [Sibling], shape: Shape) -> Int {

@@ -1,0 +1,35 @@
+// Folds, and the labels that name them.
+import ./entries { Place }
+import ./ranking { Ranking }
+
+// Names the children of the entry with this number, apart from the first `skipped` in their
+// ranking. It's written as @12, or as @12+3 if it skips three.
+pub data Label { number: Int, skipped: Int = 0 }
+
+pub fn Label.text(self) -> Text {
+  if @skipped == 0 { "@{@number}" } else { "@{@number}+{@skipped}" }
+}
+
+// `hidden` counts entries at every depth.
+pub type Fold { pub readonly label: Label, pub readonly hidden: Int }
+
+// Folds everything that's inside an entry.
+pub fn Fold.inside(place: Place) -> Fold {
+  claim result.hidden == place.entry.children.sum(child => child.size)
+
+  Fold { label: Label { number: place.number }, hidden: place.entry.size - 1 }
+}
+
+// Folds the siblings that come after the first `shown` in their ranking.
+pub fn Fold.after(ranking: Ranking, shown: Size) -> Fold {
+  require shown < ranking.siblings.size
+
+  // The count is all of the parent's entries but those of the siblings that aren't folded.
+  claim result.hidden + ranking.siblings[..shown].sum(sibling => sibling.place.entry.size)
+    == ranking.parent.entry.children.sum(child => child.size)
+
+  Fold {
+    label: Label { number: ranking.parent.number, skipped: shown },
+    hidden: ranking.siblings[shown..].sum(sibling => sibling.place.entry.size),
+  }
+}

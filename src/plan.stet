@@ -1,0 +1,104 @@
+// Spends the rows: decides which containers are opened, and how many children of each are shown.
+//
+// It starts with everything folded, and keeps unfolding whatever is worth the most until the rows
+// run out.
+import ./entries { Place }
+import ./ranking { Ranking, rank }
+import ./shapes { Shapes }
+
+// Opening a container for just a child and a fold would tell less than its closed row does.
+const min_rows_to_open = 3
+
+// A container's next child is worth half as much as its first once this many are shown.
+const half_worth_rows = 8.0
+
+// These are fractions of the worth of a container's first child.
+const second_example_worth = 0.04
+const second_example_contents_worth = 0.02
+const min_contents_worth = 0.3
+
+// An opened container. It shows the siblings whose ranks are below `end`, and folds the rest.
+// `worth` is 1 at the top, and less for what's nested.
+pub data Section { ranking: Ranking, depth: Int, worth: F64, end: Size = 0 }
+
+pub fn Section.has_fold(self) -> Bool { @end < @ranking.siblings.size }
+
+// Returns the ranks of the siblings that are shown, in the file's order.
+pub fn Section.shown_ranks(self) -> List<Int> {
+  List.filled_by(@end, rank => rank).sorted_by(rank => @ranking.siblings[rank].place.index)
+}
+
+// A fold takes a row, so a last sibling might as well have that row itself.
+fn Section.end_without_waste(self, end: Size) -> Size {
+  if end + 1 == @ranking.siblings.size { end + 1 } else { end }
+}
+
+fn Section.rows_up_to(self, end: Size) -> Int { end + Int(end < @ranking.siblings.size) }
+
+fn Section.next_child_worth(self) -> F64 {
+  // Second examples are worth more when just a few of them would do away with the fold.
+  left = F64(@ranking.siblings.size - @end)
+  novelty = if @ranking.is_example(@end) { 1.0 } else { max(second_example_worth, 0.8 / left) }
+  @worth * novelty / (1.0 + F64(@end) / half_worth_rows)
+}
+
+// An example's contents are worth more the more of the file it stands for.
+fn Section.contents_worth(self, rank: Int) -> F64 {
+  if not @ranking.is_example(rank) { return @worth * second_example_contents_worth }
+  share = F64(@ranking.group(@ranking.siblings[rank]).size) / F64(@ranking.parent.entry.size)
+  @worth * (min_contents_worth + (1.0 - min_contents_worth) * share)
+}
+
+// The sections, by the numbers of their containers.
+pub type Plan { sections: Map<Int, Section> }
+
+pub fn Plan.section(self, place: Place) -> read Section? { @sections.get(place.number) }
+
+// A chance to show one more child of a container, which may still be closed.
+data Step { parent: Place, depth: Int, worth: F64 }
+
+fn is_better(a: Step, b: Step) -> Bool {
+  if a.worth == b.worth { a.parent.number < b.parent.number } else { a.worth > b.worth }
+}
+
+// `can_open` is given a section and the rank of a container that it shows.
+pub fn make(top: Place, shapes: Shapes, rows: Int, can_open: fn(Section, Int) -> Bool) -> Plan {
+  from top
+  require rows >= 1
+
+  var plan = Plan { sections: Map() }, steps = Heap<Step>(), rows_left = rows
+  steps.push(Step { parent: top, depth: 0, worth: 1.0 }, is_better)
+  while steps.pop(is_better) is some(step) {
+    if not plan.sections.has(step.parent.number) {
+      if step.depth > 0 and rows_left < min(step.parent.entry.children.size, min_rows_to_open) {
+        continue
+      }
+
+      ranking = rank(step.parent, shapes)
+      plan.sections[step.parent.number] = Section { ranking, depth: step.depth, worth: step.worth }
+      rows_left -= 1  // The section starts as one fold.
+    }
+
+    edit section = plan.sections.get(step.parent.number) else panic("it was just opened")
+    start = section.end
+    end = section.end_without_waste(start + 1)
+    cost = section.rows_up_to(end) - section.rows_up_to(start)
+    if cost > rows_left { continue }
+    rows_left -= cost
+    section.end = end
+
+    for rank in start..end {
+      child = section.ranking.siblings[rank].place
+      if child.entry.size > 1 and can_open(section, rank) {
+        worth = section.contents_worth(rank)
+        steps.push(Step { parent: child, depth: step.depth + 1, worth }, is_better)
+      }
+    }
+
+    if section.has_fold() {
+      steps.push(Step { ..step, worth: section.next_child_worth() }, is_better)
+    }
+  }
+
+  plan
+}

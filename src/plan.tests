@@ -1,0 +1,39 @@
+import ./folds { Fold }
+import ./json_reader
+
+fn sketch_section(plan: Plan, place: Place) -> Text {
+  section = plan.section(place) else return ""
+  var parts = section.shown_ranks().map(rank => {
+    child = section.ranking.siblings[rank].place
+    "{child.index}{sketch_section(plan, child)}"
+  })
+
+  if section.has_fold() {
+    fold = Fold.after(section.ranking, section.end)
+    parts.push("{fold.hidden}{fold.label.text()}")
+  }
+
+  "({parts.join(" ")})"
+}
+
+// Writes each entry that's shown as its position, and each fold as its count and label.
+fn sketch(text: Str, rows: Int) -> Text {
+  root = json_reader.parse(text)
+  top = Place.root(root)
+  sketch_section(make(top, Shapes(root), rows, (_, _) => true), top)
+}
+
+const hosts = `[{"a": 1}, {"a": 2}, {"a": 3}, {"a": 4}, {"a": 5}, {"a": 6}, {"b": 7}]`
+
+test "rows go to an example and the unique sibling, and then to second examples" {
+  expect sketch(hosts, 1) == "(14@0)"
+  expect sketch(hosts, 2) == "(0 12@0+1)"
+  expect sketch(hosts, 4) == "(0(0) 6 10@0+2)"
+  expect sketch(hosts, 6) == "(0(0) 1 6(0) 8@0+3)"
+}
+
+test "nothing is folded if everything fits" {
+  expect sketch(hosts, 14) == "(0(0) 1(0) 2(0) 3(0) 4(0) 5(0) 6(0))"
+}
+
+test "a fold never stands for just one sibling" { expect sketch("[1, 2, 3]", 3) == "(0 1 2)" }
