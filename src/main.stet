@@ -3,31 +3,62 @@ import cli
 import io
 import scan
 import system
+import unix { Terminal }
 import ./json_reader
+import ./overview
+import ./screen { Dimensions, Extent }
 
 // Fits a large JSON or brace-delimited settings file on one screen.
 data Options {
   file: cli.FileOrDash?,  // the file to read, or else standard input
+  rows: Extent?,  // the most rows to print (default: the terminal's, less one for the prompt)
+  columns: Extent?,  // the widest that a row may be (default: the terminal's)
 }
 
-Options is cli.Cli { file as "FILE" }
-
-fn report_error(exit_code: u8, message: Str) -> u8 {
-  io.report(exit_code, "glance: {system.unquoted_line(message)}")
+Options is cli.Cli {
+  file as "FILE", rows as "-r --rows", columns as "-c --columns"
 }
 
-fn main() -> u8 {
-  options = cli.read<Options>("glance") catch e { return cli.report(e) }
+// A command that ssh runs has no terminal, and then the classic size is the best guess.
+fn terminal_size() -> Dimensions {
+  if Terminal.size(:output) is :ok(columns, rows) and columns > 0 and rows > 0 {
+    return Dimensions { rows: max(rows - 1, 1), columns }
+  }
+
+  Dimensions { rows: 23, columns: 80 }
+}
+
+fn run(options: Options) {
+  terminal = terminal_size()
+  limits = Dimensions {
+    rows: options.rows else terminal.rows,
+    columns: options.columns else terminal.columns,
+  }
+
   bytes = io.reader_or_stdin(options.file?.path()).read_all() catch e {
-    return report_error(2, "{e}")
+    fail Failure { exit_code: 2, message: "{e}" }
   }
 
   root = json_reader.parse(bytes.utf8_lossy()) catch scan.ParseError(e) {
-    return report_error(1, "line {e.line}, column {e.column}: {e.message}")
+    fail Failure { exit_code: 1, message: "line {e.line}, column {e.column}: {e.message}" }
   }
 
-  io.write_stdout("{root.size - 1} entries\n") catch e {
-    return report_error(3, "the output is incomplete: {e}")
+  page = overview.draw(root, limits) catch overview.TooNarrow(e) {
+    message = "too few columns for a fold's count and label; {e.enough_columns} are enough"
+    fail Failure { exit_code: 2, message }
+  }
+
+  io.with_stdout(add => add(page.text())) catch e {
+    fail Failure { exit_code: 3, message: "the output is incomplete: {e}" }
+  }
+}
+
+data Failure { exit_code: u8, message: Text }
+
+fn main() -> u8 {
+  options = cli.read<Options>("glance") catch e { return cli.report(e) }
+  run(options) catch failure {
+    return io.report(failure.exit_code, "glance: {system.unquoted_line(failure.message)}")
   }
 
   0

@@ -19,7 +19,7 @@ expect_text() {
 }
 
 echo '[1, 2]' > in
-echo '2 entries' > expected
+printf '2 entries\n[0] 1\n[1] 2\n' > expected
 expect_exit 0 "$PROGRAM" in
 diff expected out
 

@@ -1,0 +1,50 @@
+import ./screen { Extent }
+import ./json_reader
+
+fn drawn(text: Str, rows: Extent, columns: Extent = 80) -> Text {
+  draw(json_reader.parse(text), Dimensions { rows, columns }).text().trim_end()
+}
+
+// Fifty hosts, of which one has a setting that the others lack.
+fn hosts() -> Text {
+  items = List.filled_by(50, index => {
+    extra: Str = if index == 37 { `, "debug": true` } else { "" }
+    "\{\"name\": \"web-{index}.example.com\", \"port\": 80, \"root\": \"/srv/www/public/site\"{extra}}"
+  })
+
+  "\{\"version\": 3, \"hosts\": [{items.join(", ")}]}"
+}
+
+test "a small file is shown in full" {
+  expect drawn(`{"a": 1, "b": {"c": [true, null], "d": {}}}`, 24) == """
+    6 entries
+    a: 1
+    b: \{c: [true, null], d: \{}}
+    """
+}
+
+test "repetitive siblings are folded, and the unique one is shown" {
+  expect drawn(hosts(), 6) == """
+    203 entries
+    version: 3
+    hosts
+      [0] (1 of 49 alike) [3 hidden @3]
+      [37] [4 hidden @151]
+      ... 48 more [192 hidden @2+2]
+    """
+}
+
+test "one row holds one fold" { expect drawn(hosts(), 1) == "... 2 more [203 hidden @0]" }
+
+test "a narrow screen cuts the title, and never the count or the label" {
+  expect drawn(hosts(), 2, 14) == "version: 3\nhosts +201 @2"
+  expect drawn(hosts(), 2, 12) == "version: 3\nh... +201 @2"
+  expect drawn(hosts(), 2, 7) == "vers...\n+201 @2"
+  expect drawn(hosts(), 2, 6) fails TooNarrow { enough_columns: 13 }
+}
+
+test "control codes in names and values are escaped" {
+  expect drawn("\{\"\\u001b\": \"\u{9b}2J\"}", 1) == `"\u001b": "\u009b2J"`
+}
+
+expect drawn("[]", 1) == "0 entries"
