@@ -56,9 +56,23 @@ pub fn Place.children(self) -> List<Place> {
   places
 }
 
+// Returns the entry with this number, after all those that contain it.
+pub fn path_to(root: Entry, number: Int) -> List<Place>? {
+  var place = Place.root(root), path = List<Place>()
+  path.push(place)
+  while place.number != number {
+    place = try place.children().first_where(child => 0 <= number - child.number < child.entry.size)
+    path.push(place)
+  }
+
+  path
+}
+
 test "entries are counted and numbered in the file's order" {
   pair = Entry(:list, "pair", children: [Entry(:number, "", "1"), Entry(:number, "", "2")])
   root = Entry(:object, "", children: [pair, Entry(:null, "last", "null")])
   expect root.size == 5
   expect Place.root(root).children().map(place => place.number) == [1, 4]
+  expect (try path_to(root, 3)).map(place => place.number) == [0, 1, 3]
+  expect path_to(root, 5) is none
 }

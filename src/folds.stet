@@ -4,11 +4,27 @@ import ./ranking { Ranking }
 
 // Names the children of the entry with this number, apart from the first `skipped` in their
 // ranking. It's written as @12, or as @12+3 if it skips three.
-pub data Label { number: Int, skipped: Int = 0 }
+pub data Label { number: Int, skipped: Size = 0 }
 
 pub fn Label.text(self) -> Text {
   if @skipped == 0 { "@{@number}" } else { "@{@number}+{@skipped}" }
 }
+
+// The @ may be left out.
+pub fn Label.parse(text: Str) -> Label? {
+  (number, skipped) = text.trim_prefix("@").cut('+')
+  Label {
+    number: try number.parse_digits(10),
+    skipped: try Size.of(try (skipped else "0").parse_digits(10)),
+  }
+}
+
+test "a label is read back as it was written" (number: Size, skipped: Size) {
+  label = Label { number, skipped }
+  expect Label.parse(label.text()) == label
+}
+
+expect Label.parse(each("", "@", "@-1", "@1+", "@1+2+3", "x", "@99999999999999999999")) is none
 
 // `hidden` counts entries at every depth.
 pub type Fold { pub readonly label: Label, pub readonly hidden: Int }

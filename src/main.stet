@@ -4,6 +4,7 @@ import io
 import scan
 import system
 import unix { Terminal }
+import ./folds { Label }
 import ./json_reader
 import ./overview
 import ./screen { Dimensions, Extent }
@@ -13,10 +14,11 @@ data Options {
   file: cli.FileOrDash?,  // the file to read, or else standard input
   rows: Extent?,  // the most rows to print (default: the terminal's, less one for the prompt)
   columns: Extent?,  // the widest that a row may be (default: the terminal's)
+  open: Text = "@0",  // show just the fold with this label, such as @12 or @12+3
 }
 
 Options is cli.Cli {
-  file as "FILE", rows as "-r --rows", columns as "-c --columns"
+  file as "FILE", rows as "-r --rows", columns as "-c --columns", open as "-o --open LABEL"
 }
 
 // A command that ssh runs has no terminal, and then the classic size is the best guess.
@@ -29,6 +31,9 @@ fn terminal_size() -> Dimensions {
 }
 
 fn run(options: Options) {
+  label = Label.parse(options.open)
+    else fail Failure { exit_code: 2, message: "--open needs a label, such as @12 or @12+3" }
+
   terminal = terminal_size()
   limits = Dimensions {
     rows: options.rows else terminal.rows,
@@ -43,8 +48,13 @@ fn run(options: Options) {
     fail Failure { exit_code: 1, message: "line {e.line}, column {e.column}: {e.message}" }
   }
 
-  page = overview.draw(root, limits) catch overview.TooNarrow(e) {
-    message = "too few columns for a fold's count and label; {e.enough_columns} are enough"
+  page = overview.draw(root, label, limits) catch e {
+    message: Text = match e {
+      overview.UnknownLabel(_) => "this file has no fold {label.text()}"
+      overview.TooNarrow(narrow) =>
+        "too few columns for a fold's count and label; {narrow.enough_columns} are enough"
+    }
+
     fail Failure { exit_code: 2, message }
   }
 

@@ -42,3 +42,16 @@ test "a size that can't be used is refused" with scenarios {
     }
   })
 }
+
+test "--open shows one fold, and refuses a label that the file doesn't have" with scenarios {
+  with_tool(() => {
+    expect run_command("in.json --open @1+1")
+      == CommandResult { stdout: "1 more entry in a\n[1] 2\n" }
+    expect run_command("in.json --open @4")
+      == CommandResult { exit_code: 2, stderr: "glance: this file has no fold @4\n" }
+    expect run_command("in.json --open a") == CommandResult {
+      exit_code: 2,
+      stderr: "glance: --open needs a label, such as @12 or @12+3\n",
+    }
+  })
+}

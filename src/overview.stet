@@ -1,8 +1,8 @@
 // Draws the overview. A row holds one entry, one fold, or an entry with a fold for what's inside.
 import ./entries { Entry, Place }
-import ./folds { Fold }
+import ./folds { Fold, Label }
 import ./plan { Plan, Section }
-import ./screen { Dimensions, Screen, ellipsis, fit, printable, width }
+import ./screen { Dimensions, Screen, ellipsis, fit, fit_end, printable, width }
 import ./shapes { Shapes }
 import ./wording
 
@@ -13,28 +13,59 @@ const min_rows_for_heading = 5
 const min_columns_for_words = 60
 
 const indent_columns = 2
+const hint = " (to see a fold: --open @LABEL)"
 
 // A fold's count and label are never cut, so a screen can be too narrow for them.
 pub data TooNarrow { enough_columns: Int }
 
-pub fn draw(root: Entry, limits: Dimensions) -> Screen {
+// The file has no such part, so the label is mistyped or the file has changed.
+pub data UnknownLabel {}
+
+// Draws the part of the file that a label names. @0 is all of it.
+pub fn draw(root: Entry, label: Label, limits: Dimensions) -> Screen {
   claim if succeeds { result.limits == limits }
 
-  var page = Page { screen: Screen(limits), file_size: root.size }
-  top = Place.root(root)
-  if limits.rows >= min_rows_for_heading or root.size == 1 { page.add_text(heading(top)) }
-  if root.size > 1 {
-    layout = plan.make(top, Shapes(root), page.screen.rows_left(), (section, rank) => {
+  path = entries.path_to(root, label.number) else fail UnknownLabel {}
+  top = path[path.size - 1]
+  if label.skipped > 0 and label.skipped >= top.entry.children.size { fail UnknownLabel {} }
+
+  var page = Page { columns: limits.columns, file_size: root.size }
+  if top.entry.children.is_empty() {
+    page.add_text(heading(path, label, 0, false, limits.columns))
+  } else {
+    has_heading = limits.rows >= min_rows_for_heading
+    rows = limits.rows - Int(has_heading)
+    layout = plan.make(top, label.skipped, Shapes(root), rows, (section, rank) => {
       can_open(section, rank, limits.columns)
     })
 
-    page.add_section(layout, layout.section(top) else panic("the top is always opened"))
+    section = layout.section(top) else panic("the top is always opened")
+    page.add_section(layout, section)
+    if has_heading {
+      count = Fold.after(section.ranking, label.skipped).hidden
+      page.rows.insert(0, heading(path, label, count, page.has_folds, limits.columns))
+    }
   }
 
-  page.screen
+  var screen = Screen(limits)
+  for row in take page.rows { screen.add(row) }
+  screen
 }
 
-fn heading(top: Place) -> Text { (top.entry.size - 1).with_noun("entry", "entries") }
+// Says which part of the file this is, and how many entries it has.
+fn heading(path: [Place], label: Label, count: Int, has_folds: Bool, columns: Int) -> Text {
+  more: Str = if label.skipped > 0 { "more " } else { "" }
+  total = count.with_noun("{more}entry", "{more}entries")
+  var text = copy total
+  if path.size > 1 {
+    // If the path is too long, its end says the most.
+    titles = path[1..].map(wording.title).join(" > ")
+    text = "{total} in {fit_end(titles, columns - total.size - " in ".size)}"
+  }
+
+  if has_folds and width(text) + hint.size <= columns { text.add(hint) }
+  fit(text, columns)
+}
 
 // Indentation may take a third of the screen. What's deeper is reached by its label.
 fn can_open(section: Section, rank: Int, columns: Int) -> Bool {
@@ -57,11 +88,9 @@ fn whole_row(section: Section, rank: Int, columns: Int) -> Text? {
   if width(row) + alike_mark(section, rank).size <= columns { row } else { none }
 }
 
-type Page { screen: Screen, file_size: Int }
+type Page { columns: Int, file_size: Int, rows: List<Text> = [], has_folds: Bool = false }
 
-fn Page.columns(self) -> Int { @screen.limits.columns }
-
-fn Page.add_text(edit self, text: Str) { @screen.add(fit(text, @columns())) }
+fn Page.add_text(edit self, text: Str) { @rows.push(fit(text, @columns)) }
 
 fn Page.add_section(edit self, layout: Plan, section: Section) {
   for rank in section.shown_ranks() {
@@ -71,7 +100,7 @@ fn Page.add_section(edit self, layout: Plan, section: Section) {
     if layout.section(place) is some(inner) {
       @add_text(title + mark)
       @add_section(layout, inner)
-    } else if whole_row(section, rank, @columns()) is some(row) {
+    } else if whole_row(section, rank, @columns) is some(row) {
       @add_text(row + mark)
     } else if place.entry.size == 1 {
       @add_text(title + mark)
@@ -88,17 +117,18 @@ fn Page.add_section(edit self, layout: Plan, section: Section) {
 
 // The title is cut to make room for the count and the label.
 fn Page.add_fold(edit self, title: Str, fold: Fold) {
-  tag = if @columns() >= min_columns_for_words {
+  tag = if @columns >= min_columns_for_words {
     "[{fold.hidden} hidden {fold.label.text()}]"
   } else {
     "+{fold.hidden} {fold.label.text()}"
   }
 
   // A short tag has three numbers, none of them above the file's size, and four other characters.
-  if tag.size > @columns() {
+  if tag.size > @columns {
     fail TooNarrow { enough_columns: 3 * "{@file_size}".size + 4 }
   }
 
-  start = fit(title, @columns() - tag.size - 1)
-  @screen.add(if start.is_empty() { tag } else { "{start} {tag}" })
+  start = fit(title, @columns - tag.size - 1)
+  @rows.push(if start.is_empty() { tag } else { "{start} {tag}" })
+  @has_folds = true
 }

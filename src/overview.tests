@@ -1,8 +1,9 @@
 import ./screen { Extent }
 import ./json_reader
 
-fn drawn(text: Str, rows: Extent, columns: Extent = 80) -> Text {
-  draw(json_reader.parse(text), Dimensions { rows, columns }).text().trim_end()
+fn drawn(text: Str, rows: Extent, columns: Extent = 80, open: Str = "@0") -> Text {
+  label = Label.parse(open) else panic("the test's label is valid")
+  draw(json_reader.parse(text), label, Dimensions { rows, columns }).text().trim_end()
 }
 
 // Fifty hosts, of which one has a setting that the others lack.
@@ -25,7 +26,7 @@ test "a small file is shown in full" {
 
 test "repetitive siblings are folded, and the unique one is shown" {
   expect drawn(hosts(), 6) == """
-    203 entries
+    203 entries (to see a fold: --open @LABEL)
     version: 3
     hosts
       [0] (1 of 49 alike) [3 hidden @3]
@@ -48,3 +49,25 @@ test "control codes in names and values are escaped" {
 }
 
 expect drawn("[]", 1) == "0 entries"
+
+test "a label opens an entry" {
+  expect drawn(hosts(), 6, open: "@151") == """
+    4 entries in hosts > [37]
+    name: "web-37.example.com"
+    port: 80
+    root: "/srv/www/public/site"
+    debug: true
+    """
+}
+
+test "a label opens the siblings that weren't shown" {
+  expect drawn(hosts(), 5, open: "@2+2") == """
+    192 more entries in hosts (to see a fold: --open @LABEL)
+    [1] \{name: "web-1.example.com", port: 80, root: "/srv/www/public/site"}
+    [2] \{name: "web-2.example.com", port: 80, root: "/srv/www/public/site"}
+    [3] \{name: "web-3.example.com", port: 80, root: "/srv/www/public/site"}
+    ... 45 more [180 hidden @2+5]
+    """
+}
+
+expect drawn(hosts(), 5, open: each("@204", "@2+50")) fails UnknownLabel {}

@@ -17,15 +17,18 @@ const second_example_worth = 0.04
 const second_example_contents_worth = 0.02
 const min_contents_worth = 0.3
 
-// An opened container. It shows the siblings whose ranks are below `end`, and folds the rest.
+// An opened container. It shows the siblings whose ranks are in `start..end`, and folds the later
+// ones. It has a `start` if a label opened it, and then the earlier ones were shown by another run.
 // `worth` is 1 at the top, and less for what's nested.
-pub data Section { ranking: Ranking, depth: Int, worth: F64, end: Size = 0 }
+pub data Section { ranking: Ranking, depth: Int, worth: F64, start: Size, end: Size }
 
 pub fn Section.has_fold(self) -> Bool { @end < @ranking.siblings.size }
 
 // Returns the ranks of the siblings that are shown, in the file's order.
 pub fn Section.shown_ranks(self) -> List<Int> {
-  List.filled_by(@end, rank => rank).sorted_by(rank => @ranking.siblings[rank].place.index)
+  List
+    .filled_by(@end - @start, offset => @start + offset)
+    .sorted_by(rank => @ranking.siblings[rank].place.index)
 }
 
 // A fold takes a row, so a last sibling might as well have that row itself.
@@ -33,13 +36,13 @@ fn Section.end_without_waste(self, end: Size) -> Size {
   if end + 1 == @ranking.siblings.size { end + 1 } else { end }
 }
 
-fn Section.rows_up_to(self, end: Size) -> Int { end + Int(end < @ranking.siblings.size) }
+fn Section.rows_up_to(self, end: Size) -> Int { end - @start + Int(end < @ranking.siblings.size) }
 
 fn Section.next_child_worth(self) -> F64 {
   // Second examples are worth more when just a few of them would do away with the fold.
   left = F64(@ranking.siblings.size - @end)
   novelty = if @ranking.is_example(@end) { 1.0 } else { max(second_example_worth, 0.8 / left) }
-  @worth * novelty / (1.0 + F64(@end) / half_worth_rows)
+  @worth * novelty / (1.0 + F64(@end - @start) / half_worth_rows)
 }
 
 // An example's contents are worth more the more of the file it stands for.
@@ -62,9 +65,15 @@ fn is_better(a: Step, b: Step) -> Bool {
 }
 
 // `can_open` is given a section and the rank of a container that it shows.
-pub fn make(top: Place, shapes: Shapes, rows: Int, can_open: fn(Section, Int) -> Bool) -> Plan {
+pub fn make(
+  top: Place,
+  skipped: Size,
+  shapes: Shapes,
+  rows: Int,
+  can_open: fn(Section, Int) -> Bool,
+) -> Plan {
   from top
-  require rows >= 1
+  require rows >= 1, skipped < top.entry.children.size
 
   var plan = Plan { sections: Map() }, steps = Heap<Step>(), rows_left = rows
   steps.push(Step { parent: top, depth: 0, worth: 1.0 }, is_better)
@@ -75,19 +84,27 @@ pub fn make(top: Place, shapes: Shapes, rows: Int, can_open: fn(Section, Int) ->
       }
 
       ranking = rank(step.parent, shapes)
-      plan.sections[step.parent.number] = Section { ranking, depth: step.depth, worth: step.worth }
+      start = if step.depth == 0 { skipped } else { 0 }
+      plan.sections[step.parent.number] = Section {
+        ranking,
+        depth: step.depth,
+        worth: step.worth,
+        start,
+        end: start,
+      }
+
       rows_left -= 1  // The section starts as one fold.
     }
 
     edit section = plan.sections.get(step.parent.number) else panic("it was just opened")
-    start = section.end
-    end = section.end_without_waste(start + 1)
-    cost = section.rows_up_to(end) - section.rows_up_to(start)
+    first = section.end
+    end = section.end_without_waste(first + 1)
+    cost = section.rows_up_to(end) - section.rows_up_to(first)
     if cost > rows_left { continue }
     rows_left -= cost
     section.end = end
 
-    for rank in start..end {
+    for rank in first..end {
       child = section.ranking.siblings[rank].place
       if child.entry.size > 1 and can_open(section, rank) {
         worth = section.contents_worth(rank)

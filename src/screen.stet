@@ -46,6 +46,17 @@ pub fn fit(text: Str, columns: Int) -> Text {
   first_columns(safe, columns - ellipsis.size) + ellipsis.first_bytes(max(columns, 0))
 }
 
+// The same as `fit`, but it cuts off the start.
+pub fn fit_end(text: Str, columns: Int) -> Text {
+  reversed(fit(reversed(printable(text)), columns))
+}
+
+fn reversed(text: Str) -> Text {
+  var result = ""
+  for c in reverse text.char_list() { result.push_char(c) }
+  result
+}
+
 pub type Extent = Int where it >= 1, "must be at least 1"
 pub data Dimensions { rows: Extent, columns: Extent }
 
@@ -66,7 +77,5 @@ pub fn Screen.add(edit self, take line: Text) {
   if not is_showable(line, @limits.columns) { panic("a row is too wide, or isn't printable") }
   @lines.push(line)
 }
-
-pub fn Screen.rows_left(self) -> Int { @limits.rows - @lines.size }
 
 pub fn Screen.text(self) -> Text { @lines.map(line => "{line}\n").join("") }

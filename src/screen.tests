@@ -4,6 +4,7 @@ test "text is cut by columns, and never inside a wide character" {
   expect fit("日本語日本語", 8) == "日本..."
   expect fit("abcdefg", 2) == ".."
   expect fit("abcdefg", 0) == ""
+  expect fit_end("abcdefg", 6) == "...efg"
 }
 
 test "control codes and direction marks are escaped" {
@@ -25,6 +26,5 @@ test "a screen prints its rows" {
   var screen = Screen(Dimensions { rows: 3, columns: 2 })
   screen.add("ab")
   screen.add("日")
-  expect screen.rows_left() == 1
   expect screen.text() == "ab\n日\n"
 }
