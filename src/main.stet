@@ -5,8 +5,8 @@ import scan
 import system
 import unix { Terminal }
 import ./folds { Label }
-import ./json_reader
 import ./overview
+import ./reader { Format }
 import ./screen { Dimensions, Extent }
 
 // Fits a large JSON or brace-delimited settings file on one screen.
@@ -15,10 +15,15 @@ data Options {
   rows: Extent?,  // the most rows to print (default: the terminal's, less one for the prompt)
   columns: Extent?,  // the widest that a row may be (default: the terminal's)
   open: Text = "@0",  // show just the fold with this label, such as @12 or @12+3
+  format: Format?,  // how to read the file (default: a guess from how it starts)
 }
 
 Options is cli.Cli {
-  file as "FILE", rows as "-r --rows", columns as "-c --columns", open as "-o --open LABEL"
+  file as "FILE",
+  rows as "-r --rows",
+  columns as "-c --columns",
+  open as "-o --open LABEL",
+  format as "--format"
 }
 
 // A command that ssh runs has no terminal, and then the classic size is the best guess.
@@ -44,7 +49,7 @@ fn run(options: Options) {
     fail Failure { exit_code: 2, message: "{e}" }
   }
 
-  root = json_reader.parse(bytes.utf8_lossy()) catch scan.ParseError(e) {
+  root = reader.parse(bytes, options.format) catch scan.ParseError(e) {
     fail Failure { exit_code: 1, message: "line {e.line}, column {e.column}: {e.message}" }
   }
 

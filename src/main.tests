@@ -55,3 +55,13 @@ test "--open shows one fold, and refuses a label that the file doesn't have" wit
     }
   })
 }
+
+test "blocks are read too, and --format overrides the guess" with scenarios {
+  with_tool(() => {
+    expect run_command("", input: "a 1;\nb c \{ d 2; e; }")
+      == CommandResult { stdout: "4 entries\na 1\nb c \{d 2; e}\n" }
+    expect run_command("--format blocks", input: "[a]")
+      == CommandResult { stdout: "1 entry\n[a]\n" }
+    expect run_command("--format json", input: "a 1;").exit_code == 1
+  })
+}

@@ -22,7 +22,13 @@ fn is_safe(c: Char) -> Bool { not c.is_unsafe_to_print() and unicode.is_printabl
 pub fn printable(text: Str) -> Text {
   var safe = ""
   for c in text.chars {
-    if is_safe(c) { safe.push_char(c) } else { safe.add("\\u{Int(c).hex(4)}") }
+    if is_safe(c) {
+      safe.push_char(c)
+    } else if c == '\n' {
+      safe.add("\\n")
+    } else {
+      safe.add("\\u{Int(c).hex(4)}")
+    }
   }
 
   safe

@@ -8,7 +8,7 @@ test "text is cut by columns, and never inside a wide character" {
 }
 
 test "control codes and direction marks are escaped" {
-  expect printable("a\u{1b}[2J\t\u{9b}\u{202e}é") == `a\u001b[2J\u0009\u009b\u202eé`
+  expect printable("a\u{1b}[2J\t\u{9b}\u{202e}é\n") == `a\u001b[2J\u0009\u009b\u202eé\n`
 }
 
 test "an emoji is measured at its widest" {

@@ -1,0 +1,112 @@
+// Reads brace-delimited blocks into entries.
+//
+//     name words… ;        a statement, which may also end with its line
+//     name words… { … }    a block
+//     name = words…        a statement, and `= { … }` is a block
+//     name = [a, b]        a list
+import scan { Scanner }
+import ./block_words { Context, indentation, read_words, skip_gap }
+import ./entries { Entry, max_nesting }
+
+const name_bytes = ascii_set_where(c => c.is_letter() or c.is_digit() or "_-.".has(c))
+const blanks = ascii_set(" \t")
+
+// `closer` is empty for the file itself.
+table Container | closer: Str | context: Context {
+  file          | ""          | :directive
+  block         | "}"         | :directive
+  value_block   | "}"         | :member
+  list          | "]"         | :item
+}
+
+pub fn parse(text: Str) -> Entry {
+  var input = scan.new(text)
+  Entry(:block, "", children: read_children(edit input, :file, 1))
+}
+
+// Starts just after the container's opening bracket.
+fn read_children(edit input: Scanner, container: Container, depth: Int) -> List<Entry> {
+  if depth > max_nesting {
+    fail input.error("this is nested more than {max_nesting} levels deep")
+  }
+
+  start = input.offset()
+  var children = List<Entry>()
+  loop {
+    skip_gap(edit input)
+    if input.is_at_end() {
+      if container is :file { return children }
+      fail input.error_at(start - 1, "this is never closed by a {container.closer}")
+    }
+
+    if container is not :file and input.eat(container.closer) { return children }
+    if input.peek_byte() == '}' { fail input.error("this } closes nothing") }
+    if input.eat(";") or (container.context.ends_at_comma and input.eat(",")) { continue }
+    children.push(read_entry(edit input, container.context, depth))
+  }
+}
+
+fn read_entry(edit input: Scanner, surrounding: Context, depth: Int) -> Entry {
+  start = input.offset()
+  assigned = if surrounding is :item { none } else { read_assigned_name(edit input) }
+  is_value = assigned is not none or surrounding is :item
+  if is_value and input.eat("[") {
+    return Entry(:list, assigned else "", children: read_children(edit input, :list, depth + 1))
+  }
+
+  if is_value and input.eat("\{") {
+    return Entry(
+      :block,
+      assigned else "",
+      children: read_children(edit input, :value_block, depth + 1),
+    )
+  }
+
+  context = if assigned is not none and surrounding is :directive {
+    :assignment
+  } else {
+    surrounding
+  }
+
+  var words = List<Text>()
+  read_words(edit input, context, edit words)
+  if not context.ends_at_comma and input.peek_byte() == '\n' {
+    read_continuation(edit input, context, indentation(input.text, start), edit words)
+  }
+
+  is_block = input.eat("\{")
+  name: Text = assigned else if is_value or words.is_empty() { "" } else { words.remove(0) }
+  if not is_block { return Entry(:statement, name, words.join(" ")) }
+
+  // In nginx's `location = /health {`, the sign is one of the words.
+  if assigned is not none { words.insert(0, "=") }
+  Entry(:block, name, words.join(" "), read_children(edit input, :block, depth + 1))
+}
+
+// Reads `name =` or `name =>`, if that's what comes next.
+fn read_assigned_name(edit input: Scanner) -> Text? {
+  var ahead = input
+  name = ahead.eat_while(name_bytes)
+  ahead.skip_while(blanks)
+  if name.is_empty() or not (ahead.eat("=>") or ahead.eat("=")) { return none }
+  ahead.skip_while(blanks)
+  input = ahead
+  name
+}
+
+// Some formats end a statement with its line, and others let it run on to a semicolon. So the next
+// lines only belong to it if they're indented further, and lead to a semicolon or a brace.
+fn read_continuation(edit input: Scanner, context: Context, indent: Int, edit words: List<Text>) {
+  var ahead = input, more = List<Text>()
+  while ahead.peek_byte() == '\n' {
+    skip_gap(edit ahead)
+    if indentation(ahead.text, ahead.offset()) > indent {
+      read_words(edit ahead, context, edit more)
+    }
+  }
+
+  if ahead.peek_byte() is some(';' | '{') {
+    input = ahead
+    words.append(more)
+  }
+}

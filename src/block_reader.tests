@@ -1,0 +1,83 @@
+fn outline(parent: Entry) -> Text {
+  parts = parent.children.map(entry => {
+    inside: Text = if entry.kind.is_container { "{entry.kind}({outline(entry)})" } else { "" }
+    "{entry.name}<{entry.value}>{inside}"
+  })
+
+  parts.join(" ")
+}
+
+fn read(text: Str) -> Text { outline(parse(text)) }
+
+fn mistake(text: Str) -> Text {
+  _ = parse(text) catch scan.ParseError(e) { return "{e.line}:{e.column} {e.message}" }
+  "none"
+}
+
+test "nginx" {
+  expect read("user www;\nserver \{ listen [::]:80; location = /a \{ deny all; } }")
+    == "user<www> server<>block(listen<[::]:80> location<= /a>block(deny<all>))"
+  expect read(`return 200 "a; {b} \" #c" 'd;'; set $a ${b}c; rewrite \{ it's;`)
+    == `return<200 "a; {b} \" #c" 'd;'> set<$a ${b}c> rewrite<\{ it's>`
+}
+
+test "BIND, with a brace on its own line" {
+  expect read("zone \"a\" IN\n\{\n  allow-query \{ any; };\n};")
+    == `zone<"a" IN>block(allow-query<>block(any<>))`
+}
+
+test "HCL" {
+  expect read("r \"a\" \{\n  n=1\n  p = [\n    80, # web\n    \{ a = 1, b = [] },\n  ]\n}")
+    == `r<"a">block(n<1> p<>list(<80> <>block(a<1> b<>list())))`
+  expect read("p = f(\{\n  a = \")\"\n})\nq = a, b") == "p<f(\{\n  a = \")\"\n})> q<a, b>"
+  expect read("t = <<-END\n  } \"\n  END\nu = 1") == "t<<<-END\n  } \"\n  END> u<1>"
+}
+
+test "a statement ends with its line, unless indented lines lead to a semicolon" {
+  expect read("a 1\r\nb 2\r\n  c 3\r\nd 4") == "a<1> b<2> c<3> d<4>"
+  expect read("log main 'a'\n    'b' # note\n    'c';\nd 4\ne 5;")
+    == "log<main 'a' 'b' 'c'> d<4> e<5>"
+}
+
+test "comments are dropped, but paths aren't taken for them" {
+  expect read("#a\n//b\n/*c\n}*/ d 1; // e\nf /* g */ 2 # h") == "d<1> f<2>"
+  expect read("include /*.conf; pass http://a/#b //c;") == "include</*.conf> pass<http://a/#b //c>"
+}
+
+expect read("") == "" and read("\{ a }") == "<>block(a<>)"
+
+test "a mistake is reported where it starts" {
+  expect mistake("a \{\n b \{ }") == "1:3 this is never closed by a }"
+  expect mistake("a = [1,") == "1:5 this is never closed by a ]"
+  expect mistake("a;\n}") == "2:1 this } closes nothing"
+  expect mistake("a \"b;") == "1:3 this quote is never closed"
+  expect mistake("/* a") == "1:1 this comment is never closed"
+  expect mistake("a = f(b") == "1:5 a bracket in this word is never closed"
+  expect mistake("a = <<END\nb") == "1:5 this text never reaches its END"
+  expect mistake("\{".repeat(max_nesting)) == "1:10001 this is nested more than 10000 levels deep"
+}
+
+table Piece    | text: Str {
+  word         | "a"
+  wide         | "日"
+  space        | " "
+  newline      | "\n"
+  semicolon    | ";"
+  comma        | ","
+  equals       | "="
+  open         | "\{"
+  close        | "}"
+  open_list    | "["
+  close_list   | "]"
+  open_call    | "("
+  quote        | "\""
+  backslash    | "\\"
+  dollar       | "$"
+  comment      | "#"
+  long_comment | "/*"
+  here         | "<<a"
+}
+
+test "any mix of punctuation is read or refused, and never hangs" (pieces: List<Piece>) {
+  _ = mistake(pieces.map(piece => piece.text).join(""))
+}
