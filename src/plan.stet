@@ -13,7 +13,7 @@ const min_rows_to_open = 3
 const half_worth_rows = 8.0
 
 // These are fractions of the worth of a container's first child.
-const second_example_worth = 0.04
+const ordinary_worth = 0.04
 const second_example_contents_worth = 0.02
 const min_contents_worth = 0.3
 
@@ -31,17 +31,23 @@ pub fn Section.shown_ranks(self) -> List<Int> {
     .sorted_by(rank => @ranking.siblings[rank].place.index)
 }
 
-// A fold takes a row, so a last sibling might as well have that row itself.
-fn Section.end_without_waste(self, end: Size) -> Size {
-  if end + 1 == @ranking.siblings.size { end + 1 } else { end }
-}
-
 fn Section.rows_up_to(self, end: Size) -> Int { end - @start + Int(end < @ranking.siblings.size) }
 
+// Exact repeats tell nothing new, so they're only shown if that does away with the fold, or if the
+// user opened a fold of them.
+fn Section.next_end(self) -> Size {
+  is_pointless = @start == 0 and @ranking.siblings[@end].is_repeat
+  size = @ranking.siblings.size
+
+  // A fold takes a row, so a last sibling might as well have that row itself.
+  if is_pointless or @end + 2 == size { size } else { @end + 1 }
+}
+
 fn Section.next_child_worth(self) -> F64 {
-  // Second examples are worth more when just a few of them would do away with the fold.
+  // Ordinary siblings are worth more when just a few of them would do away with the fold.
   left = F64(@ranking.siblings.size - @end)
-  novelty = if @ranking.is_example(@end) { 1.0 } else { max(second_example_worth, 0.8 / left) }
+  is_new = @ranking.is_example(@end) or @ranking.siblings[@end].is_odd()
+  novelty = if is_new { 1.0 } else { max(ordinary_worth, 0.8 / left) }
   @worth * novelty / (1.0 + F64(@end - @start) / half_worth_rows)
 }
 
@@ -98,7 +104,7 @@ pub fn make(
 
     edit section = plan.sections.get(step.parent.number) else panic("it was just opened")
     first = section.end
-    end = section.end_without_waste(first + 1)
+    end = section.next_end()
     cost = section.rows_up_to(end) - section.rows_up_to(first)
     if cost > rows_left { continue }
     rows_left -= cost

@@ -37,3 +37,8 @@ test "nothing is folded if everything fits" {
 }
 
 test "a fold never stands for just one sibling" { expect sketch("[1, 2, 3]", 3) == "(0 1 2)" }
+
+test "exact repeats stay folded unless they all fit" {
+  expect sketch("[0, 0, 0, 0, 0, 0, 1]", 6) == "(0 6 5@0+2)"
+  expect sketch("[0, 0, 0, 0, 0, 0, 1]", 7) == "(0 1 2 3 4 5 6)"
+}

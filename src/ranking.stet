@@ -2,8 +2,9 @@
 //
 // The order doesn't depend on the size of the screen, and the overview always shows a start of it.
 // That's what lets a label name a fold by how many siblings it leaves out.
-import ./entries { Kind, Place }
+import ./entries { Entry, Kind, Place }
 import ./shapes { Shape, Shapes }
+import ./survey { Fact, Survey, min_odd_surprise }
 
 // A shape is a main one if at least one in this many of its family have it.
 const main_shape_ratio = 10
@@ -14,15 +15,26 @@ pub data Family { kind: Kind, name: Text }
 
 // The siblings that have one shape. `size` counts their entries, and `turn` says how early their
 // example is shown.
-pub data Group { family: Family, count: Int = 0, size: Int = 0, turn: Int = 0 }
+pub data Group {
+  family: Family,
+  count: Int = 0,
+  size: Int = 0,
+  turn: Int = 0,
+  odd_facts: Map<Fact, F64> = Map(),
+}
 
-pub data Sibling { place: Place, shape: Shape }
+// `surprise` is 0 unless the sibling has an odd value. A repeat is an exact copy of an earlier one.
+pub data Sibling { place: Place, shape: Shape, surprise: F64 = 0.0, is_repeat: Bool = false }
 
-// The first `groups.size` siblings are the examples, one for each shape.
+pub fn Sibling.is_odd(self) -> Bool { @surprise >= min_odd_surprise and not @is_repeat }
+
+// The first `groups.size` siblings are the examples, one for each shape. Then come those with odd
+// values, the ordinary ones and the repeats.
 pub type Ranking {
   pub readonly parent: Place,
   pub readonly siblings: List<Sibling>,
   pub readonly groups: Map<Shape, Group>,
+  pub readonly survey: Survey,
 }
   claim @siblings.sum(sibling => sibling.place.entry.size) == @parent.entry.size - 1
 
@@ -35,9 +47,45 @@ pub fn Ranking.is_example(self, rank: Int) -> Bool { rank < @groups.size }
 pub fn rank(parent: Place, shapes: Shapes) -> Ranking {
   from parent
 
-  siblings = parent.children().map(place => Sibling { place, shape: shapes.of(place) })
-  groups = group_by_shape(siblings)
-  Ranking { parent, siblings: in_order(siblings, groups), groups }
+  var siblings = parent.children().map(place => Sibling { place, shape: shapes.of(place) })
+  var groups = group_by_shape(siblings)
+  survey = Survey(parent.entry.children)
+  for shape, members in siblings.group_by(sibling => sibling.shape) {
+    edit group = groups.get(shape) else panic("every sibling's shape has a group")
+    group.odd_facts = survey.odd_facts(members.map(member => member.place.index))
+  }
+
+  var seen = Set<Entry>(), times_seen = Map<(Shape, Fact), Int>()
+  for edit sibling in siblings {
+    group = groups.get(sibling.shape) else panic("every sibling's shape has a group")
+    if group.count == 1 { continue }
+    sibling.is_repeat = seen.has(sibling.place.entry)
+    seen.add(sibling.place.entry)
+    sibling.surprise = surprise(sibling, group, survey, edit times_seen)
+  }
+
+  // The first of each shape becomes its example, so the most typical goes first.
+  siblings.sort_by(sibling => (sibling.is_repeat, sibling.surprise))
+  Ranking { parent, siblings: in_order(siblings, groups), groups, survey }
+}
+
+// An odd value is less of a surprise each time, so that a few of one kind don't hide all the
+// others.
+fn surprise(
+  sibling: Sibling,
+  group: Group,
+  survey: Survey,
+  edit times_seen: Map<(Shape, Fact), Int>,
+) -> F64 {
+  var highest = 0.0
+  for fact in survey.facts_of(sibling.place.index) {
+    first_surprise = group.odd_facts.get(fact) else continue
+    edit times = times_seen.get_or_insert((sibling.shape, fact), 0)
+    times += 1
+    highest = max(highest, first_surprise / F64(times * times))
+  }
+
+  highest
 }
 
 spec fn count_shape(siblings: [Sibling], shape: Shape) -> Int {
@@ -66,6 +114,7 @@ fn in_order(take siblings: List<Sibling>, groups: Map<Shape, Group>) -> List<Sib
   }
 
   examples.sort_by(sibling => example_priority(sibling, groups))
+  others.sort_by(sibling => (sibling.is_repeat, -sibling.surprise, sibling.place.index))
   prove every at in 0..siblings.size {
     if count_shape(siblings, (examples + others)[at].shape) == 1 {
       every shape: Shape { count_shape((examples + others)[..at], shape) <= 1 }

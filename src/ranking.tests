@@ -20,3 +20,18 @@ test "a large section isn't crowded out by the settings above it" {
 }
 
 expect order("[]") == []
+
+fn ports(values: [Int]) -> Text {
+  items = List.filled_by(values.size, index => "\{\"id\": {index}, \"port\": {values[index]}}")
+  "[{items.join(",")}]"
+}
+
+test "the example is a typical one, and odd values come next, rarest first" {
+  expect order(ports([22, 80, 80, 81, 81, 80, 80, 80, 80, 80, 80, 80]))[..5] == [1, 0, 3, 4, 2]
+}
+
+test "a unique shape comes before even the oddest value" {
+  expect order("[1, 1, 1, 1, 2, null]")[..3] == [0, 5, 4]
+}
+
+test "exact repeats come last" { expect order("[1, 1, 2, 2, 3, 3]") == [0, 2, 4, 1, 3, 5] }

@@ -1,0 +1,99 @@
+// Lays siblings side by side, like the rows of a table, to find the values that set some apart.
+import ./entries { Entry, Kind }
+
+// A value is odd if it, and all in its column that are as rare, are in at most one sibling in
+// three.
+pub const min_odd_surprise = 3.0
+
+// A column has no odd values unless its commonest is in one sibling in twenty. Otherwise they're
+// names or serial numbers, and any that are rarer than the rest are so by chance.
+const norm_ratio = 20
+
+// A path from a sibling to something inside it. All the items of a list share one path.
+pub type Column = distinct Int
+
+// The last part of a path. The sibling itself has no parent, and no name here.
+pub data Step { parent: Column?, name: Text, kind: Kind }
+
+pub type Aspect = value | name | length
+
+// Every entry gives a `value` fact, which is empty for most containers.
+pub data Fact { column: Column, aspect: Aspect, text: Text }
+
+pub type Survey { steps: List<Step>, columns: Map<Step, Column>, facts: List<List<Fact>> }
+
+pub fn Survey.new(siblings: [Entry]) -> Survey {
+  var survey = Survey { steps: [], columns: Map(), facts: [] }
+  for sibling in siblings {
+    column = survey.column(Step { parent: none, name: "", kind: sibling.kind })
+    var facts = Set.of([Fact { column, aspect: :name, text: sibling.name }])
+    survey.collect(sibling, column, edit facts)
+    survey.facts.push(facts.keys())
+  }
+
+  survey
+}
+
+fn Survey.column(edit self, take step: Step) -> Column {
+  if @columns.get(step) is some(known) { return known }
+  column = Column(@steps.size)
+  @steps.push(step)
+  @columns[step] = column
+  column
+}
+
+fn Survey.collect(edit self, entry: Entry, column: Column, edit facts: Set<Fact>) {
+  facts.add(Fact { column, aspect: :value, text: entry.value })
+  if entry.kind.is_container {
+    facts.add(Fact { column, aspect: :length, text: "{entry.children.size}" })
+  }
+
+  for child in entry.children {
+    inner = @column(Step { parent: column, name: child.name, kind: child.kind })
+    @collect(child, inner, edit facts)
+  }
+}
+
+// Returns the facts about the sibling at this index, once each, in the file's order.
+pub fn Survey.facts_of(self, index: Int) -> [Fact] { @facts[index] }
+
+pub fn Survey.step(self, column: Column) -> read Step { @steps[Int(column)] }
+
+// Counts how many of these siblings have each fact, column by column.
+pub fn Survey.tally(self, indexes: [Int]) -> Map<(Column, Aspect), Map<Text, Int>> {
+  var tally = Map<(Column, Aspect), Map<Text, Int>>()
+  for index in indexes {
+    for fact in @facts[index] {
+      tally.get_or_insert((fact.column, fact.aspect), Map()).increment(fact.text)
+    }
+  }
+
+  tally
+}
+
+// Returns the facts that are odd among these siblings, and how surprising each is. A surprise of 50
+// means that one sibling in 50 has something so rare in that column.
+pub fn Survey.odd_facts(self, indexes: [Int]) -> Map<Fact, F64> {
+  var odd = Map<Fact, F64>()
+  if F64(indexes.size) < min_odd_surprise { return odd }
+  for (column, aspect), counts in @tally(indexes) {
+    ascending = counts.values().sorted()
+    commonest = ascending[ascending.size - 1]
+    if commonest * norm_ratio < indexes.size { continue }
+
+    var as_rare = Map<Int, Int>(), total = 0
+    for count in ascending {
+      total += count
+      as_rare[count] = total
+    }
+
+    for text, count in counts {
+      surprise = F64(indexes.size) / F64(as_rare.get(count) else panic("every count was added"))
+      if surprise >= min_odd_surprise and 2 * count <= commonest {
+        odd[Fact { column, aspect, text }] = surprise
+      }
+    }
+  }
+
+  odd
+}
