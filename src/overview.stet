@@ -1,6 +1,7 @@
 // Draws the overview. A row holds one entry, one fold, or an entry with a fold for what's inside.
 import ./entries { Entry, Place }
 import ./folds { Fold, Label }
+import ./notes
 import ./plan { Plan, Section }
 import ./screen { Dimensions, Screen, ellipsis, fit, fit_end, printable, width }
 import ./shapes { Shapes }
@@ -11,6 +12,9 @@ const min_rows_for_heading = 5
 
 // With fewer columns than this, a fold is written as `+12 @3` and not as `[12 hidden @3]`.
 const min_columns_for_words = 60
+
+// A note that would be cut to less than this is left out.
+const min_note_columns = 8
 
 const indent_columns = 2
 const hint = " (to see a fold: --open @LABEL)"
@@ -92,21 +96,31 @@ type Page { columns: Int, file_size: Int, rows: List<Text> = [], has_folds: Bool
 
 fn Page.add_text(edit self, text: Str) { @rows.push(fit(text, @columns)) }
 
+// Adds a note to the last row, in the columns that it has left.
+fn Page.add_note(edit self, remarks: [Text]) {
+  edit row = @rows[@rows.size - 1]
+  room = @columns - width(row) - " # ".size
+  if not remarks.is_empty() and room >= min_note_columns {
+    row.add(" # {fit(remarks.join("; "), room)}")
+  }
+}
+
 fn Page.add_section(edit self, layout: Plan, section: Section) {
   for rank in section.shown_ranks() {
     place = section.ranking.siblings[rank].place
     mark: Text = if section.has_fold() { alike_mark(section, rank) } else { "" }
     title = indent(section) + wording.title(place)
-    if layout.section(place) is some(inner) {
-      @add_text(title + mark)
-      @add_section(layout, inner)
-    } else if whole_row(section, rank, @columns) is some(row) {
-      @add_text(row + mark)
-    } else if place.entry.size == 1 {
-      @add_text(title + mark)
-    } else {
+    inner = layout.section(place)
+    whole = whole_row(section, rank, @columns)
+    is_folded = inner is none and whole is none and place.entry.size > 1
+    if is_folded {
       @add_fold(title + mark, Fold.inside(place))
+    } else {
+      @add_text((whole else title) + mark)
     }
+
+    @add_note(notes.on_sibling(section.ranking, rank, is_folded))
+    if inner is some(opened) { @add_section(layout, opened) }
   }
 
   if section.has_fold() {

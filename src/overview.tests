@@ -29,8 +29,8 @@ test "repetitive siblings are folded, and the unique one is shown" {
     203 entries (to see a fold: --open @LABEL)
     version: 3
     hosts
-      [0] (1 of 49 alike) [3 hidden @3]
-      [37] [4 hidden @151]
+      [0] (1 of 49 alike) [3 hidden @3] # name="web-0.example.com"; port=80; root...
+      [37] [4 hidden @151] # +debug=true; name="web-37.example.com"
       ... 48 more [192 hidden @2+2]
     """
 }

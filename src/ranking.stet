@@ -17,6 +17,7 @@ pub data Family { kind: Kind, name: Text }
 // example is shown.
 pub data Group {
   family: Family,
+  usual_shape: Shape,  // the first of the family to be shown
   count: Int = 0,
   size: Int = 0,
   turn: Int = 0,
@@ -163,16 +164,21 @@ fn group_by_shape(siblings: [Sibling]) -> Map<Shape, Group> {
   for sibling in siblings {
     entry = sibling.place.entry
     name: Text = if name_counts.get(entry.name) == 1 { "" } else { entry.name }
-    edit group =
-      groups.get_or_insert(sibling.shape, Group { family: Family { kind: entry.kind, name } })
+    edit group = groups.get_or_insert(sibling.shape, Group {
+      family: Family { kind: entry.kind, name },
+      usual_shape: sibling.shape,
+    })
+
     group.count += 1
     group.size += entry.size
   }
 
   for _, family in groups.entry_list().group_by(member => member.value.family) {
-    for (shape, turn) in turns(family) {
+    family_turns = turns(family)
+    for (shape, turn) in family_turns {
       edit group = groups.get(shape) else panic("a family is made from the groups")
       group.turn = turn
+      group.usual_shape = family_turns[0].0
     }
   }
 
