@@ -5,6 +5,7 @@ import ./notes
 import ./plan { Plan, Section }
 import ./screen { Dimensions, Screen, ellipsis, fit, fit_end, printable, width }
 import ./shapes { Shapes }
+import ./summaries
 import ./wording
 
 // With fewer rows than this, the heading's row is better spent on an entry.
@@ -124,8 +125,9 @@ fn Page.add_section(edit self, layout: Plan, section: Section) {
   }
 
   if section.has_fold() {
-    count = section.ranking.siblings.size - section.end
-    @add_fold("{indent(section)}{ellipsis} {count} more", Fold.after(section.ranking, section.end))
+    title = "{indent(section)}{ellipsis} {summaries.title(section.ranking, section.end)}"
+    @add_fold(title, Fold.after(section.ranking, section.end))
+    @add_note(summaries.remarks(section.ranking, section.end))
   }
 }
 

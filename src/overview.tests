@@ -31,11 +31,13 @@ test "repetitive siblings are folded, and the unique one is shown" {
     hosts
       [0] (1 of 49 alike) [3 hidden @3] # name="web-0.example.com"; port=80; root...
       [37] [4 hidden @151] # +debug=true; name="web-37.example.com"
-      ... 48 more [192 hidden @2+2]
+      ... 48 more alike [192 hidden @2+2] # name: 48 different
     """
 }
 
-test "one row holds one fold" { expect drawn(hosts(), 1) == "... 2 more [203 hidden @0]" }
+test "one row holds one fold" {
+  expect drawn(hosts(), 1) == "... 2 more [203 hidden @0] # hosts; version=3"
+}
 
 test "a narrow screen cuts the title, and never the count or the label" {
   expect drawn(hosts(), 2, 14) == "version: 3\nhosts +201 @2"
@@ -66,7 +68,7 @@ test "a label opens the siblings that weren't shown" {
     [1] \{name: "web-1.example.com", port: 80, root: "/srv/www/public/site"}
     [2] \{name: "web-2.example.com", port: 80, root: "/srv/www/public/site"}
     [3] \{name: "web-3.example.com", port: 80, root: "/srv/www/public/site"}
-    ... 45 more [180 hidden @2+5]
+    ... 45 more alike [180 hidden @2+5] # name: 45 different
     """
 }
 
