@@ -9,13 +9,23 @@ import ./shapes { Shapes }
 // Opening a container for just a child and a fold would tell less than its closed row does.
 const min_rows_to_open = 3
 
+// A larger container than this is never opened in one step.
+const max_rows_at_once = 12
+
 // A container's next child is worth half as much as its first once this many are shown.
 const half_worth_rows = 8.0
 
-// These are fractions of the worth of a container's first child.
+// A child's worth, as a multiple of its container's. An exception stands out among repetitive
+// siblings.
+const exception_worth = 1.3
+const last_ordinary_worth = 0.8
 const ordinary_worth = 0.04
+
+// The worth of what's inside a child, as a multiple of its container's.
 const second_example_contents_worth = 0.02
-const min_contents_worth = 0.3
+const variant_contents_worth = 0.05
+const min_contents_worth = 0.45
+const worth_of_share = 0.4
 
 // An opened container. It shows the siblings whose ranks are in `start..end`, and folds the later
 // ones. It has a `start` if a label opened it, and then the earlier ones were shown by another run.
@@ -47,15 +57,36 @@ fn Section.next_child_worth(self) -> F64 {
   // Ordinary siblings are worth more when just a few of them would do away with the fold.
   left = F64(@ranking.siblings.size - @end)
   is_new = @ranking.is_example(@end) or @ranking.siblings[@end].is_odd()
-  novelty = if is_new { 1.0 } else { max(ordinary_worth, 0.8 / left) }
+  is_repetitive = 2 * @ranking.groups.size < @ranking.siblings.size
+  novelty = if not is_new {
+    max(ordinary_worth, last_ordinary_worth / left)
+  } else if is_repetitive {
+    exception_worth
+  } else {
+    1.0
+  }
+
   @worth * novelty / (1.0 + F64(@end - @start) / half_worth_rows)
 }
 
-// An example's contents are worth more the more of the file it stands for.
+// An example's contents are worth more the more of the file it stands for. A variant's are worth
+// little, since its note says how it differs.
 fn Section.contents_worth(self, rank: Int) -> F64 {
   if not @ranking.is_example(rank) { return @worth * second_example_contents_worth }
-  share = F64(@ranking.group(@ranking.siblings[rank]).size) / F64(@ranking.parent.entry.size)
-  @worth * (min_contents_worth + (1.0 - min_contents_worth) * share)
+  sibling = @ranking.siblings[rank]
+  share = F64(@ranking.group(sibling).size) / F64(@ranking.parent.entry.size)
+  if @ranking.is_variant(sibling) {
+    @worth * (variant_contents_worth + worth_of_share * share)
+  } else {
+    @worth * (min_contents_worth + worth_of_share * share.sqrt())
+  }
+}
+
+// A few children of a variant or a second example would say less than the note on its closed row.
+fn Section.is_all_or_nothing(self, rank: Int) -> Bool {
+  sibling = @ranking.siblings[rank]
+  (not @ranking.is_example(rank) or @ranking.is_variant(sibling))
+    and sibling.place.entry.children.size <= max_rows_at_once
 }
 
 // The sections, by the numbers of their containers.
@@ -64,7 +95,7 @@ pub type Plan { sections: Map<Int, Section> }
 pub fn Plan.section(self, place: Place) -> read Section? { @sections.get(place.number) }
 
 // A chance to show one more child of a container, which may still be closed.
-data Step { parent: Place, depth: Int, worth: F64 }
+data Step { parent: Place, depth: Int, worth: F64, is_all_or_nothing: Bool = false }
 
 fn is_better(a: Step, b: Step) -> Bool {
   if a.worth == b.worth { a.parent.number < b.parent.number } else { a.worth > b.worth }
@@ -84,10 +115,10 @@ pub fn make(
   var plan = Plan { sections: Map() }, steps = Heap<Step>(), rows_left = rows
   steps.push(Step { parent: top, depth: 0, worth: 1.0 }, is_better)
   while steps.pop(is_better) is some(step) {
+    children = step.parent.entry.children.size
     if not plan.sections.has(step.parent.number) {
-      if step.depth > 0 and rows_left < min(step.parent.entry.children.size, min_rows_to_open) {
-        continue
-      }
+      needed = if step.is_all_or_nothing { children } else { min(children, min_rows_to_open) }
+      if step.depth > 0 and rows_left < needed { continue }
 
       ranking = rank(step.parent, shapes)
       start = if step.depth == 0 { skipped } else { 0 }
@@ -104,7 +135,7 @@ pub fn make(
 
     edit section = plan.sections.get(step.parent.number) else panic("it was just opened")
     first = section.end
-    end = section.next_end()
+    end = if step.is_all_or_nothing { children } else { section.next_end() }
     cost = section.rows_up_to(end) - section.rows_up_to(first)
     if cost > rows_left { continue }
     rows_left -= cost
@@ -112,10 +143,15 @@ pub fn make(
 
     for rank in first..end {
       child = section.ranking.siblings[rank].place
-      if child.entry.size > 1 and can_open(section, rank) {
-        worth = section.contents_worth(rank)
-        steps.push(Step { parent: child, depth: step.depth + 1, worth }, is_better)
+      if child.entry.size == 1 or not can_open(section, rank) { continue }
+      inside = Step {
+        parent: child,
+        depth: step.depth + 1,
+        worth: section.contents_worth(rank),
+        is_all_or_nothing: section.is_all_or_nothing(rank),
       }
+
+      steps.push(inside, is_better)
     }
 
     if section.has_fold() {

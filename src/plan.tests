@@ -29,7 +29,7 @@ test "rows go to an example and the unique sibling, and then to second examples"
   expect sketch(hosts, 1) == "(14@0)"
   expect sketch(hosts, 2) == "(0 12@0+1)"
   expect sketch(hosts, 4) == "(0(0) 6 10@0+2)"
-  expect sketch(hosts, 6) == "(0(0) 1 6(0) 8@0+3)"
+  expect sketch(hosts, 6) == "(0(0) 1 2 6 6@0+4)"
 }
 
 test "nothing is folded if everything fits" {
@@ -41,4 +41,11 @@ test "a fold never stands for just one sibling" { expect sketch("[1, 2, 3]", 3) 
 test "exact repeats stay folded unless they all fit" {
   expect sketch("[0, 0, 0, 0, 0, 0, 1]", 6) == "(0 6 5@0+2)"
   expect sketch("[0, 0, 0, 0, 0, 0, 1]", 7) == "(0 1 2 3 4 5 6)"
+}
+
+test "a variant of a common shape is opened in full, or not at all" {
+  usual = `{"a": 1}`
+  text = `[` + usual + `, ` + usual + `, {"a": 1, "b": 1, "c": 1, "d": 1}]`
+  expect sketch(text, 7) == "(0(0) 1(0) 2)"
+  expect sketch(text, 8) == "(0(0) 1 2(0 1 2 3))"
 }

@@ -4,10 +4,13 @@
 // That's what lets a label name a fold by how many siblings it leaves out.
 import ./entries { Entry, Kind, Place }
 import ./shapes { Shape, Shapes }
-import ./survey { Fact, Survey, min_odd_surprise }
+import ./survey { Fact, Survey }
 
 // A shape is a main one if at least one in this many of its family have it.
 const main_shape_ratio = 10
+
+// This is the surprise of one exception among three, the smallest group that can have one.
+const min_odd_surprise = 3.0
 
 // Siblings that are the same sort of thing, though their shapes may differ, such as all the
 // `server` blocks. `name` is empty unless several siblings have it.
@@ -44,6 +47,12 @@ pub fn Ranking.group(self, sibling: Sibling) -> read Group {
 }
 
 pub fn Ranking.is_example(self, rank: Int) -> Bool { rank < @groups.size }
+
+// Returns true if its family has a common shape, and this sibling has another.
+pub fn Ranking.is_variant(self, sibling: Sibling) -> Bool {
+  usual_shape = @group(sibling).usual_shape
+  usual_shape != sibling.shape and @groups.get(usual_shape) is some(usual) and usual.count > 1
+}
 
 pub fn rank(parent: Place, shapes: Shapes) -> Ranking {
   from parent

@@ -27,7 +27,7 @@ fn ports(values: [Int]) -> Text {
 }
 
 test "the example is a typical one, and odd values come next, rarest first" {
-  expect order(ports([22, 80, 80, 81, 81, 80, 80, 80, 80, 80, 80, 80]))[..5] == [1, 0, 3, 4, 2]
+  expect order(ports([22, 80, 80, 81, 81] + List.filled(40, 80)))[..5] == [1, 0, 3, 4, 2]
 }
 
 test "a unique shape comes before even the oddest value" {

@@ -1,9 +1,9 @@
 // Lays siblings side by side, like the rows of a table, to find the values that set some apart.
 import ./entries { Entry, Kind }
 
-// A value is odd if it, and all in its column that are as rare, are in at most one sibling in
-// three.
-pub const min_odd_surprise = 3.0
+// A value is odd if it, and all in its column that are as rare, are in at most one sibling in ten.
+// In a smaller group, it has to be the only exception.
+const odd_ratio = 10
 
 // A column has no odd values unless its commonest is in one sibling in twenty. Otherwise they're
 // names or serial numbers, and any that are rarer than the rest are so by chance.
@@ -75,7 +75,7 @@ pub fn Survey.tally(self, indexes: [Int]) -> Map<(Column, Aspect), Map<Text, Int
 // means that one sibling in 50 has something so rare in that column.
 pub fn Survey.odd_facts(self, indexes: [Int]) -> Map<Fact, F64> {
   var odd = Map<Fact, F64>()
-  if F64(indexes.size) < min_odd_surprise { return odd }
+  if indexes.size < 3 { return odd }
   for (column, aspect), counts in @tally(indexes) {
     ascending = counts.values().sorted()
     commonest = ascending[ascending.size - 1]
@@ -88,9 +88,9 @@ pub fn Survey.odd_facts(self, indexes: [Int]) -> Map<Fact, F64> {
     }
 
     for text, count in counts {
-      surprise = F64(indexes.size) / F64(as_rare.get(count) else panic("every count was added"))
-      if surprise >= min_odd_surprise and 2 * count <= commonest {
-        odd[Fact { column, aspect, text }] = surprise
+      rare = as_rare.get(count) else panic("every count was added")
+      if rare <= max(indexes.size / odd_ratio, 1) and 2 * count <= commonest {
+        odd[Fact { column, aspect, text }] = F64(indexes.size) / F64(rare)
       }
     }
   }

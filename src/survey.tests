@@ -24,3 +24,5 @@ test "a length can be odd" {
 }
 
 expect odd_values(each(0, 1, 2), n => "{n}") == []
+
+test "a large minority isn't odd" { expect odd_values(100, n => "{n % 4 == 0}") == [] }
