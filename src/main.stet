@@ -7,7 +7,7 @@ import unix { Terminal }
 import ./folds { Label }
 import ./overview
 import ./reader { Format }
-import ./screen { Dimensions, Extent }
+import ./screen { Dimensions, Extent, TooNarrow }
 
 // Fits a large JSON or brace-delimited settings file on one screen.
 data Options {
@@ -56,7 +56,7 @@ fn run(options: Options) {
   page = overview.draw(root, label, limits) catch e {
     message: Text = match e {
       overview.UnknownLabel(_) => "this file has no fold {label.text()}"
-      overview.TooNarrow(narrow) =>
+      TooNarrow(narrow) =>
         "too few columns for a fold's count and label; {narrow.enough_columns} are enough"
     }
 

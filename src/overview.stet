@@ -1,9 +1,10 @@
 // Draws the overview. A row holds one entry, one fold, or an entry with a fold for what's inside.
 import ./entries { Entry, Place }
 import ./folds { Fold, Label }
+import ./long_values
 import ./notes
 import ./plan { Plan, Section }
-import ./screen { Dimensions, Screen, ellipsis, fit, fit_end, printable, width }
+import ./screen { Dimensions, Screen, TooNarrow, ellipsis, fit, fit_end, printable, width }
 import ./shapes { Shapes }
 import ./summaries
 import ./wording
@@ -20,9 +21,6 @@ const min_note_columns = 8
 const indent_columns = 2
 const hint = " (to see a fold: --open @LABEL)"
 
-// A fold's count and label are never cut, so a screen can be too narrow for them.
-pub data TooNarrow { enough_columns: Int }
-
 // The file has no such part, so the label is mistyped or the file has changed.
 pub data UnknownLabel {}
 
@@ -32,29 +30,47 @@ pub fn draw(root: Entry, label: Label, limits: Dimensions) -> Screen {
 
   path = entries.path_to(root, label.number) else fail UnknownLabel {}
   top = path[path.size - 1]
-  if label.skipped > 0 and label.skipped >= top.entry.children.size { fail UnknownLabel {} }
-
-  var page = Page { columns: limits.columns, file_size: root.size }
-  if top.entry.children.is_empty() {
-    page.add_text(heading(path, label, 0, false, limits.columns))
+  is_value = top.entry.children.is_empty() and (path.size > 1 or not top.entry.kind.is_container)
+  rows = if is_value {
+    text: Text = if path.size == 1 { top.entry.value } else { wording.leaf(top) }
+    long_values.wrap(text, label, limits) else fail UnknownLabel {}
   } else {
-    has_heading = limits.rows >= min_rows_for_heading
-    rows = limits.rows - Int(has_heading)
-    layout = plan.make(top, label.skipped, Shapes(root), rows, (section, rank) => {
-      can_open(section, rank, limits.columns)
-    })
-
-    section = layout.section(top) else panic("the top is always opened")
-    page.add_section(layout, section)
-    if has_heading {
-      count = Fold.after(section.ranking, label.skipped).hidden
-      page.rows.insert(0, heading(path, label, count, page.has_folds, limits.columns))
-    }
+    container_rows(path, label, limits)
   }
 
   var screen = Screen(limits)
-  for row in take page.rows { screen.add(row) }
+  for row in take rows { screen.add(row) }
   screen
+}
+
+// `path` leads from the root to the container.
+fn container_rows(path: [Place], label: Label, limits: Dimensions) -> List<Text> {
+  root = path[0].entry
+  top = path[path.size - 1]
+  if root.size == 1 and label.skipped == 0 {
+    return [heading(path, label, 0, false, limits.columns)]
+  }
+
+  if label.skipped >= top.entry.children.size { fail UnknownLabel {} }
+
+  has_heading = limits.rows >= min_rows_for_heading
+  layout = plan.make(
+    top,
+    label.skipped,
+    Shapes(root),
+    limits.rows - Int(has_heading),
+    (section, rank) => { can_open(section, rank, limits.columns) },
+  )
+
+  section = layout.section(top) else panic("the top is always opened")
+  var page = Page { columns: limits.columns, file_size: root.size }
+  page.add_section(layout, section)
+  if has_heading {
+    count = Fold.after(section.ranking, label.skipped).hidden
+    page.rows.insert(0, heading(path, label, count, page.has_folds, limits.columns))
+  }
+
+  page.rows
 }
 
 // Says which part of the file this is, and how many entries it has.
@@ -108,19 +124,8 @@ fn Page.add_note(edit self, remarks: [Text]) {
 
 fn Page.add_section(edit self, layout: Plan, section: Section) {
   for rank in section.shown_ranks() {
-    place = section.ranking.siblings[rank].place
-    mark: Text = if section.has_fold() { alike_mark(section, rank) } else { "" }
-    title = indent(section) + wording.title(place)
-    inner = layout.section(place)
-    whole = whole_row(section, rank, @columns)
-    is_folded = inner is none and whole is none and place.entry.size > 1
-    if is_folded {
-      @add_fold(title + mark, Fold.inside(place))
-    } else {
-      @add_text((whole else title) + mark)
-    }
-
-    @add_note(notes.on_sibling(section.ranking, rank, is_folded))
+    inner = layout.section(section.ranking.siblings[rank].place)
+    @add_sibling(section, rank, is_open: inner is not none)
     if inner is some(opened) { @add_section(layout, opened) }
   }
 
@@ -129,6 +134,31 @@ fn Page.add_section(edit self, layout: Plan, section: Section) {
     @add_fold(title, Fold.after(section.ranking, section.end))
     @add_note(summaries.remarks(section.ranking, section.end))
   }
+}
+
+fn Page.add_sibling(edit self, section: Section, rank: Int, is_open: Bool) {
+  place = section.ranking.siblings[rank].place
+  mark: Text = if section.has_fold() { alike_mark(section, rank) } else { "" }
+  var is_folded = false
+  if is_open {
+    @add_text(indent(section) + wording.title(place) + mark)
+  } else if whole_row(section, rank, @columns) is some(row) {
+    @add_text(row + mark)
+  } else if place.entry.size == 1 {
+    @add_value(indent(section) + wording.leaf(place), Label { number: place.number })
+  } else {
+    @add_fold(indent(section) + wording.title(place) + mark, Fold.inside(place))
+    is_folded = true
+  }
+
+  @add_note(notes.on_sibling(section.ranking, rank, is_folded))
+}
+
+// A value that has to be cut gets a label too, unless that would take over half of the row.
+fn Page.add_value(edit self, text: Str, label: Label) {
+  tag = long_values.tag(label)
+  if width(printable(text)) <= @columns or 2 * tag.size > @columns { return @add_text(text) }
+  @rows.push(fit(text, @columns - tag.size) + tag)
 }
 
 // The title is cut to make room for the count and the label.

@@ -73,3 +73,13 @@ test "a label opens the siblings that weren't shown" {
 }
 
 expect drawn(hosts(), 5, open: each("@204", "@2+50")) fails UnknownLabel {}
+
+test "a long value is cut, and its label shows all of it" {
+  text = `{"key": "abcdefghijklmnopqrstuvwxyz"}`
+  expect drawn(text, 3, 24) == `key: "abcdef... [cut @1]`
+  expect drawn(text, 3, 24, open: "@1") == "key: \"abcdefghijklmnopqr\nstuvwxyz\""
+  expect drawn(text, 3, 24, open: "@1+99") fails UnknownLabel {}
+}
+
+expect drawn("42", 5) == "42"
+expect drawn("[]", 5, open: "@0+1") fails UnknownLabel {}

@@ -66,6 +66,9 @@ fn reversed(text: Str) -> Text {
 pub type Extent = Int where it >= 1, "must be at least 1"
 pub data Dimensions { rows: Extent, columns: Extent }
 
+// A fold's count and label are never cut, so a screen can be too narrow for them.
+pub data TooNarrow { enough_columns: Int }
+
 // All of the overview goes through a Screen, so a mistake in the layout stops the program before
 // anything is printed.
 pub type Screen { pub readonly limits: Dimensions, lines: List<Text> }

@@ -16,6 +16,11 @@ fn separator(entry: Entry) -> Str {
   if entry.name.is_empty() or entry.kind is :statement | :block { " " } else { ": " }
 }
 
+// Returns all of an entry that has no children.
+pub fn leaf(place: Place) -> Text {
+  whole(place, Int.max_value()) else panic("no text is as long as that")
+}
+
 // Returns an entry with all that's in it, on one line, unless that takes more than `max_bytes`.
 pub fn whole(place: Place, max_bytes: Int) -> Text? {
   entry = place.entry
