@@ -2,11 +2,11 @@
 // A note is a list of remarks, the most telling first, since the end may be cut off.
 import ./entries { Entry }
 import ./ranking { Ranking, Sibling }
-import ./screen { fit }
+import ./screen { fit, fit_end }
 import ./survey { Column, Fact, Survey }
 
-// A longer value would leave no room for the next remark.
-const max_value_columns = 32
+// A longer value or path would leave no room for the next remark.
+const max_part_columns = 32
 
 // `is_folded` says that the sibling's contents can't be seen, so its ordinary values are news too.
 pub fn on_sibling(ranking: Ranking, rank: Int, is_folded: Bool) -> List<Text> {
@@ -71,7 +71,9 @@ fn shape_changes(survey: Survey, facts: [Fact], model_facts: [Fact]) -> List<Tex
   }
 
   added_paths = Set.of(added.map(fact => path(survey, fact.column)))
-  for gone in missing_paths.difference(added_paths) { remarks.push("-{gone}") }
+  for gone in missing_paths.difference(added_paths) {
+    remarks.push("-{fit_end(gone, max_part_columns)}")
+  }
 
   shared = columns_of(facts).intersection(columns_of(model_facts)).size - 1  // less the root's
   if remarks.size <= shared { remarks } else { none }
@@ -97,7 +99,7 @@ fn only_in(survey: Survey, facts: [Fact], others: [Fact]) -> List<Fact> {
 }
 
 // Returns a path such as `tls.ciphers[]`, which is empty for the sibling itself.
-pub fn path(survey: Survey, column: Column) -> Text {
+fn path(survey: Survey, column: Column) -> Text {
   var parts = List<Text>(), at = column
   while survey.step(at).parent is some(parent) {
     name = survey.step(at).name
@@ -108,10 +110,14 @@ pub fn path(survey: Survey, column: Column) -> Text {
   parts.reversed().join("").trim_prefix(".")
 }
 
-pub fn short(value: Str) -> Text { fit(value, max_value_columns) }
+pub fn short_path(survey: Survey, column: Column) -> Text {
+  fit_end(path(survey, column), max_part_columns)
+}
+
+pub fn short(value: Str) -> Text { fit(value, max_part_columns) }
 
 fn describe(survey: Survey, fact: Fact) -> Text {
-  place = path(survey, fact.column)
+  place = short_path(survey, fact.column)
   match fact.aspect {
     :name => "name {short(fact.text)}"
     :length => "{place} holds {fact.text}".trim_start()

@@ -48,3 +48,8 @@ test "shapes with little in common aren't compared" {
 test "an odd length is noted" {
   expect note(`[{"a": [1]}, {"a": [1]}, {"a": [1, 1]}]`, 2) == "a holds 2 (unusual)"
 }
+
+test "a long path loses its start, so that the value can still be seen" {
+  name = "x".repeat(40) + "_end"
+  expect note("h \{ {name} 1 }; h \{ {name} 2 }", 1) == "...{"x".repeat(25)}_end=2"
+}

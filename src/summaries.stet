@@ -1,5 +1,5 @@
 // The note on a fold of siblings, which says what values they have.
-import ./notes { list_entries, path, short }
+import ./notes { list_entries, short, short_path }
 import ./ranking { Ranking }
 
 // With more values than this, a column is summed up and not listed.
@@ -51,7 +51,7 @@ fn varying_values(ranking: Ranking, first: Size) -> List<Text> {
     name: Text = if step.parent is none {
       ranking.group(hidden[0]).family.name
     } else {
-      path(ranking.survey, column)
+      short_path(ranking.survey, column)
     }
 
     found.push(
