@@ -1,0 +1,97 @@
+#!/usr/bin/env python3
+"""Runs the built program on files of real size, on the deepest ones, and on a real terminal."""
+import fcntl
+import json
+import os
+import pty
+import re
+import struct
+import subprocess
+import termios
+
+PROGRAM = os.environ["PROGRAM"]
+
+
+def save(name, text):
+    with open(name, "w") as file:
+        file.write(text)
+
+
+def overview(name, rows, columns, label="@0"):
+    command = [PROGRAM, name, "--rows", str(rows), "--columns", str(columns), "--open", label]
+    output = subprocess.run(command, check=True, stdout=subprocess.PIPE, text=True, timeout=60).stdout
+    lines = output.splitlines()
+    assert 0 < len(lines) <= rows and max(map(len, lines)) <= columns, output
+    return output
+
+
+def count_entries(value):
+    children = value.values() if isinstance(value, dict) else value if isinstance(value, list) else []
+    return sum(1 + count_entries(child) for child in children)
+
+
+def services(count):
+    items = [
+        {"name": f"svc-{n}", "port": 8080, "tls": {"on": True, "cert": f"/etc/ssl/services/{n}.pem"},
+         "zone": "abc"[n % 3], "tags": ["web", "prod"]}
+        for n in range(count)
+    ]
+    items[77]["tls"]["on"] = False
+    items[412]["debug"] = True
+    items[800]["port"] = "8080"
+    return {"version": 3, "services": items}
+
+
+def test_json(count):
+    settings = services(count)
+    save("big.json", json.dumps(settings, indent=1))
+    output = overview("big.json", 24, 80)
+    assert output.startswith(f"{count_entries(settings):,} entries"), output
+    for oddity in ["tls.on=false (unusual)", "+debug=true", '~port="8080"']:
+        assert oddity in output, output
+
+    shown = {int(index) for index in re.findall(r"^  \[(\d+)\]", output, re.M)}
+    rest = [item for index, item in enumerate(settings["services"]) if index not in shown]
+    siblings, hidden, label = re.search(r"^  \.\.\. (\d+) more alike \[(\d+) hidden (\S+)\]", output, re.M).groups()
+    assert (int(siblings), int(hidden)) == (len(rest), count_entries(rest)), output
+    assert overview("big.json", 10, 70, label).startswith(f"{int(hidden):,} more entries in services")
+
+
+def test_blocks():
+    servers = [
+        f"server {{\n listen {8443 if n == 700 else 443} ssl;\n server_name site{n}.example.com;\n"
+        f" location / {{\n  proxy_pass http://app;\n  {'autoindex on;' if n == 1234 else ''}\n }}\n}}\n"
+        for n in range(2500)
+    ]
+    save("big.conf", "http {\n" + "".join(servers) + "}\n")
+    output = overview("big.conf", 12, 80)
+    assert output.startswith("12,502 entries"), output
+    assert "listen=8443 ssl (unusual)" in output and "+location.autoindex=on" in output, output
+
+
+def test_deepest():
+    chain = '{"a":' * 9999 + "1" + "}" * 9999
+    save("deep.json", f"[{chain}, {chain}, {chain.replace('1', '2')}]")
+    assert overview("deep.json", 24, 80).startswith("30,000 entries")
+    assert overview("deep.json", 24, 80, "@9990").startswith("10 entries in ...")
+    save("deep.conf", "a {" * 9999 + "}" * 9999)
+    assert overview("deep.conf", 24, 80).startswith("9,999 entries")
+
+
+def test_terminal():
+    reader, terminal = pty.openpty()
+    fcntl.ioctl(terminal, termios.TIOCSWINSZ, struct.pack("HHHH", 10, 50, 0, 0))
+    subprocess.run([PROGRAM, "big.json"], check=True, stdout=terminal, timeout=60)
+    expected = overview("big.json", 9, 50).replace("\n", "\r\n").encode()
+    os.close(terminal)
+    printed = b""
+    while len(printed) < len(expected):
+        printed += os.read(reader, 4096)
+    assert printed == expected, printed
+
+
+test_json(100_000)
+test_json(1_500)  # This is the spec's twenty thousand lines.
+test_blocks()
+test_deepest()
+test_terminal()
