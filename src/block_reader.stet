@@ -5,7 +5,7 @@
 //     name = words…        a statement, and `= { … }` is a block
 //     name = [a, b]        a list
 import scan { Scanner }
-import ./block_words { Context, indentation, read_words, skip_gap }
+import ./block_words { Context, indentation, read_words, skip_gap, skip_quoted }
 import ./entries { Entry, max_nesting }
 
 const name_bytes = ascii_set_where(c => c.is_letter() or c.is_digit() or "_-.".has(c))
@@ -86,7 +86,13 @@ fn read_entry(edit input: Scanner, surrounding: Context, depth: Int) -> Entry {
 // Reads `name =` or `name =>`, if that's what comes next.
 fn read_assigned_name(edit input: Scanner) -> Text? {
   var ahead = input
-  name = ahead.eat_while(name_bytes)
+  if ahead.peek_byte() == '"' {
+    _ = skip_quoted(edit ahead, may_span_lines: false)
+  } else {
+    ahead.skip_while(name_bytes)
+  }
+
+  name = ahead.text_since(input.offset())
   ahead.skip_while(blanks)
   if name.is_empty() or not (ahead.eat("=>") or ahead.eat("=")) { return none }
   ahead.skip_while(blanks)

@@ -27,6 +27,7 @@ test "BIND, with a brace on its own line" {
 }
 
 test "HCL" {
+  expect read(`"a/b" = [1]`) == `"a/b"<>list(<1>)`
   expect read("r \"a\" \{\n  n=1\n  p = [\n    80, # web\n    \{ a = 1, b = [] },\n  ]\n}")
     == `r<"a">block(n<1> p<>list(<80> <>block(a<1> b<>list())))`
   expect read("p = f(\{\n  a = \")\"\n})\nq = a, b") == "p<f(\{\n  a = \")\"\n})> q<a, b>"

@@ -78,7 +78,7 @@ fn read_word(edit input: Scanner, context: Context) -> Text {
 }
 
 // Starts at a quote, and only moves if it's closed.
-fn skip_quoted(edit input: Scanner, may_span_lines: Bool) -> Bool {
+pub fn skip_quoted(edit input: Scanner, may_span_lines: Bool) -> Bool {
   var ahead = input
   quote = ahead.next()
   while ahead.next() is some(c) {
