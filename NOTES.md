@@ -17,3 +17,27 @@
 4. A fold's label opens just what that fold hid, at any terminal size, and following the labels
    reaches every entry.
 5. Nothing in the file can send control codes to my terminal.
+
+## Other rules
+- A plain value's shape is its name and its kind (string, number, boolean, null or statement). A
+  container's is its kind and the set of its children's names and shapes. Values, order, how often a
+  child repeats and the container's own name don't count.
+- A container with more than 100 differently named plain values is a lookup table, and those are
+  grouped by kind alone.
+- Siblings get rows in this order: an example of each shape, those with unusual values, the other
+  ones, and exact repeats. A shape's example is its first typical member.
+- A value is unusual if its siblings have a norm, and at most one in ten has a value so rare. In a
+  group of 3 to 19, it has to be the only exception.
+- Exact repeats stay folded unless all of them fit, or their fold is opened.
+- An entry that fits on one row is shown whole. Indentation takes at most a third of the columns, and
+  what's deeper is folded.
+- The heading is left out below 5 rows. With one row, several siblings can only be shown as a fold,
+  so following labels takes at least two.
+- A fold's count and label are never cut. If the columns can't hold them, nothing is printed, and the
+  error says how many are enough.
+- A file is JSON if it starts with `[`, `{"` or `{}`, apart from spaces and comments. JSON may have
+  comments, trailing commas and repeated names.
+- In blocks, a statement ends with a semicolon or with its line. It runs on only over lines that are
+  indented further and lead to a semicolon or a brace. `include` isn't followed.
+- Comments aren't entries, and aren't shown. Bytes that aren't UTF-8 are shown as U+FFFD.
+- A file that's nested more than 10,000 levels deep is refused.
