@@ -152,7 +152,6 @@ proof fn unique_is_an_example(
 
   own = (examples + others)[at].shape
   prove count_shape(siblings, own) == count_shape(examples + others, own)
-  if at >= examples.size { prove count_shape(others, own) >= 1 }
 }
 
 fn example_priority(sibling: Sibling, groups: Map<Shape, Group>) -> (Int, Int, Int) {
