@@ -51,9 +51,9 @@ part, so take labels from a new overview.
 ## What's proved, and what isn't
 
 **Proved**
-- In the order in which siblings get rows, no shape comes twice before a sibling with a unique shape,
-  and no sibling is lost or repeated. Which siblings have the same shape, and that rows are given out
-  in that order, are only tested.
+- In the order in which siblings get rows, no shape comes twice before a sibling with a unique shape.
+  Sorting them into that order loses and repeats none. Which siblings have the same shape, and that
+  rows are given out in that order, are only tested.
 - A fold's count is exactly the number of entries inside a closed container, or in the siblings after
   a given point in that order. That the right fold is printed, with that count, is only tested.
 
@@ -63,4 +63,4 @@ characters of ambiguous width taken as one column.
 
 **Only tested:** reading both formats, the notes, the choice of unusual values, and that following the
 labels reaches every entry exactly once. src/rules.tests checks the printed overview of generated
-files, and test/large.py runs files of up to 1.4 million lines.
+files, and test/large.py runs files of up to 1.3 million lines.
