@@ -39,5 +39,8 @@
   comments, trailing commas and repeated names.
 - In blocks, a statement ends with a semicolon or with its line. It runs on only over lines that are
   indented further and lead to a semicolon or a brace. `include` isn't followed.
+- In blocks, `//` or `/*` begins a comment at the start of a line or an entry. After a word on the
+  same line it needs a space or a `*` next, since paths such as `/*.conf` begin so too.
+- In blocks, `name = [` opens a list, unless it's an address with a port, such as `[::1]:80`.
 - Comments aren't entries, and aren't shown. Bytes that aren't UTF-8 are shown as U+FFFD.
 - A file that's nested more than 10,000 levels deep is refused.

@@ -9,6 +9,7 @@ import ./block_words { Context, indentation, read_words, skip_gap, skip_quoted }
 import ./entries { Entry, max_nesting }
 
 const name_bytes = ascii_set_where(c => c.is_letter() or c.is_digit() or "_-.".has(c))
+const address_bytes = ascii_set_where(c => c.is_letter() or c.is_digit() or ":.%".has(c))
 const blanks = ascii_set(" \t")
 
 // `closer` is empty for the file itself.
@@ -50,7 +51,7 @@ fn read_entry(edit input: Scanner, surrounding: Context, depth: Int) -> Entry {
   start = input.offset()
   assigned = if surrounding is :item { none } else { read_assigned_name(edit input) }
   is_value = assigned is not none or surrounding is :item
-  if is_value and input.eat("[") {
+  if is_value and not starts_with_address(input) and input.eat("[") {
     return Entry(:list, assigned else "", children: read_children(edit input, :list, depth + 1))
   }
 
@@ -81,6 +82,14 @@ fn read_entry(edit input: Scanner, surrounding: Context, depth: Int) -> Entry {
   // In nginx's `location = /health {`, the sign is one of the words.
   if assigned is not none { words.insert(0, "=") }
   Entry(:block, name, words.join(" "), read_children(edit input, :block, depth + 1))
+}
+
+// The brackets of `[::1]:80` aren't a list's.
+fn starts_with_address(input: Scanner) -> Bool {
+  var ahead = input
+  if not ahead.eat("[") { return false }
+  ahead.skip_while(address_bytes)
+  ahead.eat("]:")
 }
 
 // Reads `name =` or `name =>`, if that's what comes next.

@@ -34,6 +34,14 @@ test "HCL" {
   expect read("t = <<-END\n  } \"\n  END\nu = 1") == "t<<<-END\n  } \"\n  END> u<1>"
 }
 
+test "an IPv6 address with a port is one value, and not a list" {
+  expect read("a = [::]:80\nb = [[::1]:80, 2]") == "a<[::]:80> b<>list(<[::1]:80> <2>)"
+}
+
+test "a here document doesn't take in the line ending after its marker" {
+  expect read("t = <<END\r\nx\r\nEND\r\nu = 1") == "t<<<END\r\nx\r\nEND> u<1>"
+}
+
 test "a statement ends with its line, unless indented lines lead to a semicolon" {
   expect read("a 1\r\nb 2\r\n  c 3\r\nd 4") == "a<1> b<2> c<3> d<4>"
   expect read("log main 'a'\n    'b' # note\n    'c';\nd 4\ne 5;")
@@ -43,6 +51,12 @@ test "a statement ends with its line, unless indented lines lead to a semicolon"
 test "comments are dropped, but paths aren't taken for them" {
   expect read("#a\n//b\n/*c\n}*/ d 1; // e\nf /* g */ 2 # h") == "d<1> f<2>"
   expect read("include /*.conf; pass http://a/#b //c;") == "include</*.conf> pass<http://a/#b //c>"
+}
+
+test "a line or an item that starts like a comment is one, even in a statement that runs on" {
+  expect read("include\n  /*old*/ a\n  //b\n  c;") == "include<a c>"
+  expect mistake("include\n  /*.conf;") == "2:3 this comment is never closed"
+  expect mistake("a = [/*.conf]") == "1:6 this comment is never closed"
 }
 
 expect read("") == "" and read("\{ a }") == "<>block(a<>)"

@@ -104,15 +104,17 @@ fn skip_variable(edit input: Scanner) -> Bool {
   true
 }
 
-// Skips from `<<END` or `<<-END` to a line that has only END.
+// Skips from `<<END` or `<<-END` to just after an END that has a line to itself.
 fn skip_here_document(edit input: Scanner) -> Bool {
   var ahead = input
   if not (ahead.eat("<<-") or ahead.eat("<<")) { return false }
   marker = ahead.eat_while(marker_bytes)
   if marker.is_empty() or not ahead.eat_until('\n').is_blank() { return false }
   while ahead.eat("\n") {
-    if ahead.eat_until('\n').trim() == marker {
-      input = ahead
+    ahead.skip_while(blanks)
+    var end = ahead
+    if ahead.eat_until('\n').trim() == marker and end.eat(marker) {
+      input = end
       return true
     }
   }
