@@ -1,0 +1,197 @@
+// Reads the overview of a generated file as a user would, and opens every label that it leads to.
+// Each row, and each number on it, has to be what model.tests expects.
+import ./entries { Entry }
+import ./folds { Label }
+import ./model { Sample, count_entries, in_full, shapes_inside, title }
+import ./overview
+import ./reader { Format }
+import ./screen { Dimensions }
+
+// With one row there's only room for a fold, and with few columns the titles can't be read.
+type Rows = Int where 2 <= it <= 30
+type Columns = Int where 40 <= it <= 100
+data Terminal { rows: Rows, columns: Columns }
+
+type Tag = plain | fold(Int, Text) | cut(Text)
+
+// What a row says, apart from its note.
+data Row { depth: Int, text: Text, tag: Tag }
+
+fn read_row(line: Str) -> Row {
+  depth = (line.size - line.trim_start().size) / 2
+  (whole, _) = line.trim_start().cut_text(" # ")
+  (before, some(after)) = whole.cut('@') else return Row { depth, text: whole, tag: :plain }
+  label = "@{after.trim_suffix("]")}"
+  if before.strip_suffix(" [cut ") is some(text) { return Row { depth, text, tag: :cut(label) } }
+  (text, some(count)) = before.trim_suffix(" hidden ").trim_end().cut_last(' ') else panic("{line}")
+  Row { depth, text, tag: :fold(count[1..].to_int() else panic("{line}"), label) }
+}
+
+fn Row.says(self, text: Str) -> Bool {
+  @text == text or (@text.strip_suffix("...") is some(start) and text.starts_with(start))
+}
+
+// The children of one container. `unseen` has those that no row has shown yet, on any screen.
+data Siblings {
+  path: List<Text>,
+  entries: List<Entry>,
+  shapes: List<Text>,
+  unseen: List<Int>,
+  marked_shapes: Set<Text> = Set(),
+}
+
+fn Siblings.inside(parent: Entry, take path: List<Text>) -> Siblings {
+  Siblings {
+    path,
+    entries: parent.children,
+    shapes: shapes_inside(parent),
+    unseen: List.filled_by(parent.children.size, index => index),
+  }
+}
+
+fn Siblings.count_alike(self, index: Int) -> Int { @shapes.count(shape => shape == @shapes[index]) }
+
+fn Siblings.count_shapes(self, indexes: [Int]) -> Int {
+  Set.of(indexes.map(index => @shapes[index][..])).size
+}
+
+fn Siblings.unseen_entries(self) -> Int { @unseen.sum(index => count_entries(@entries[index])) }
+
+// Finds the unseen sibling that a row shows, from `first` on, and notes that it has been seen.
+fn Siblings.see(edit self, row: Row, first: Int, is_in_full: Bool) -> Int {
+  for at, index in copy @unseen {
+    if index < first { continue }
+    text = if is_in_full { in_full(@entries[index], index) } else { title(@entries[index], index) }
+    is_marked = not row.says(text) and row.text.starts_with(text + " (")
+    if not (row.says(text) or is_marked) { continue }
+    if is_marked {
+      expect row.says("{text} (1 of {@count_alike(index)} alike)") and @count_alike(index) > 1
+      expect not @marked_shapes.has(@shapes[index])
+      @marked_shapes.add(@shapes[index])
+    }
+
+    _ = @unseen.remove(at)
+    return index
+  }
+
+  panic("no unseen sibling from {first} on is shown as {row.text}")
+}
+
+fn Siblings.expect_unique_shapes_first(self) {
+  seen = List.filled_by(@entries.size, index => index).filter(index => not @unseen.has(index))
+  if @count_shapes(seen) < seen.size { expect @unseen.all(index => @count_alike(index) > 1) }
+}
+
+fn Siblings.fold_title(self) -> Text {
+  shapes = @count_shapes(@unseen)
+  if shapes == @unseen.size { return "... {@unseen.size} more" }
+  if shapes == 1 {
+    "... {@unseen.size} more alike"
+  } else {
+    "... {@unseen.size} more in {shapes} shapes"
+  }
+}
+
+fn Siblings.expect_heading(self, line: Str) {
+  count = @unseen_entries()
+  more: Str = if @unseen.size < @entries.size { " more" } else { "" }
+  total = "{count}{more} {if count == 1 { "entry" } else { "entries" }}"
+  text = line.trim_suffix(" (to see a fold: --open @LABEL)")
+  if text.strip_prefix("{total} in ...") is some(end) {
+    expect @path.join(" > ").ends_with(end)
+  } else {
+    expect text == if @path.is_empty() { total } else { "{total} in {@path.join(" > ")}" }
+  }
+}
+
+// Opens each label on the next of its terminals.
+type User { file: Entry, terminals: List<Terminal>, turn: Int = 0 }
+
+fn User.open(edit self, label: Str) -> List<Text> {
+  terminal = @terminals[@turn % @terminals.size]
+  @turn += 1
+  opened = Label.parse(label) else panic("the overview printed a label that can't be read")
+  limits = Dimensions { rows: terminal.rows, columns: terminal.columns }
+  overview.draw(@file, opened, limits).text().lines().map(line => copy line)
+}
+
+fn User.open_fold(edit self, label: Str, take siblings: Siblings) {
+  has_heading = @terminals[@turn % @terminals.size].rows >= 5
+  var lines = @open(label)
+  if has_heading { siblings.expect_heading(lines.remove(0)) }
+  @read_section(lines.map(line => read_row(line)), siblings, 0)
+}
+
+fn User.open_value(edit self, label: Str) -> Text {
+  text = @open(label).join("")
+  (start, some(next)) = text.cut_text(" [cut ") else return text
+  start + @open_value(next.trim_suffix("]"))
+}
+
+fn User.read_section(edit self, rows: [Row], take siblings: Siblings, depth: Int) {
+  var at = 0, first = 0
+  while at < rows.size {
+    row = rows[at]
+    expect row.depth == depth
+    if row.text.starts_with("... ") { break }
+    inner = rows[at + 1..].first_items(
+      rows[at + 1..].find_where(next => next.depth <= depth) else rows.size
+    )
+    index = siblings.see(row, first, is_in_full: inner.is_empty() and row.tag is not :fold(_, _))
+    entry = siblings.entries[index]
+    path = siblings.path + [title(entry, index)]
+    match row.tag {
+      :plain => if inner.is_empty() {
+        expect not row.text.ends_with("...")
+      } else {
+        @read_section(inner, Siblings.inside(entry, path), depth + 1)
+      }
+      :fold(hidden, label) => {
+        expect inner.is_empty() and hidden == count_entries(entry) - 1
+        @open_fold(label, Siblings.inside(entry, path))
+      }
+      :cut(label) => {
+        expect inner.is_empty() and @open_value(label) == in_full(entry, index)
+      }
+    }
+
+    at += 1 + inner.size
+    first = index + 1
+  }
+
+  siblings.expect_unique_shapes_first()
+  if siblings.unseen.is_empty() {
+    expect at == rows.size
+    return
+  }
+
+  expect at == rows.size - 1 and rows[at].says(siblings.fold_title())
+  :fold(hidden, label) = rows[at].tag else panic("a fold has no label: {rows[at].text}")
+  expect hidden == siblings.unseen_entries()
+  @open_fold(label, siblings)
+}
+
+fn walk_through(samples: [Sample], format: Format, take terminals: List<Terminal>) {
+  root = model.build(samples, format)
+  if root.children.is_empty() { return }
+  var user = User { file: reader.parse(model.file_text(root), none), terminals }
+  user.open_fold("@0", Siblings.inside(root, []))
+}
+
+test "every row, count and label of a JSON file's overview is right" (
+  samples: List<Sample>,
+  first: Terminal,
+  second: Terminal,
+) {
+  set_time_limit(120s)
+  walk_through(samples, :json, [first, second])
+}
+
+test "every row, count and label of a block file's overview is right" (
+  samples: List<Sample>,
+  first: Terminal,
+  second: Terminal,
+) {
+  set_time_limit(120s)
+  walk_through(samples, :blocks, [first, second])
+}
