@@ -35,6 +35,7 @@
   so following labels takes at least two.
 - A fold's count and label are never cut. If the columns can't hold them, nothing is printed, and the
   error says how many are enough.
+- A value that's cut gets a `[cut @N]` label, unless that would take over half of the row.
 - A file is JSON if it starts with `[`, `{"` or `{}`, apart from spaces and comments. JSON may have
   comments, trailing commas and repeated names.
 - In blocks, a statement ends with a semicolon or with its line. It runs on only over lines that are
