@@ -41,13 +41,24 @@ pub data Place { entry: read Entry, number: Int, index: Int }
 
 pub fn Place.root(entry: Entry) -> Place { Place { entry, number: 0, index: 0 } }
 
+pub spec fn Place.has_child(self, child: Place) -> Bool {
+  0 <= child.index < @entry.children.size
+    and identical(child.entry, @entry.children[child.index])
+    and child.number == @number + 1 + @entry.children[..child.index].sum(each => each.size)
+}
+
 pub fn Place.children(self) -> List<Place> {
+  claim result.size == @entry.children.size
+  claim every index, child in result { child.index == index and @has_child(child) }
   claim result.sum(place => place.entry.size) == @entry.size - 1
 
   var places = List<Place>(), number = @number + 1
   for index, entry in @entry.children {
     invariant places.sum(place => place.entry.size)
       == @entry.children[..index].sum(child => child.size)
+    invariant number == @number + 1 + @entry.children[..index].sum(child => child.size)
+    invariant places.size == index
+    invariant every at, child in places { child.index == at and @has_child(child) }
 
     places.push(Place { entry, number, index })
     number += entry.size

@@ -41,6 +41,28 @@ pub type Ranking {
   pub readonly survey: Survey,
 }
   claim @siblings.sum(sibling => sibling.place.entry.size) == @parent.entry.size - 1
+  // The siblings are the parent's children, each of them once.
+  claim @siblings.size == @parent.entry.children.size
+  claim every sibling in @siblings { @parent.has_child(sibling.place) }
+  claim every index in 0..@siblings.size { count_index(@siblings, index) == 1 }
+  claim has_unique_shapes_first(@siblings)
+
+pub spec fn count_index(siblings: [Sibling], index: Int) -> Int {
+  siblings.count(sibling => sibling.place.index == index)
+}
+
+pub spec fn count_shape(siblings: [Sibling], shape: Shape) -> Int {
+  siblings.count(sibling => sibling.shape == shape)
+}
+
+// However many are shown, if a unique shape is left out then no shape is shown twice.
+pub spec fn has_unique_shapes_first(siblings: [Sibling]) -> Bool {
+  every at, sibling in siblings {
+    if count_shape(siblings, sibling.shape) == 1 {
+      every shape: Shape { count_shape(siblings[..at], shape) <= 1 }
+    }
+  }
+}
 
 pub fn Ranking.group(self, sibling: Sibling) -> read Group {
   @groups.get(sibling.shape) else panic("every sibling's shape has a group")
@@ -56,6 +78,8 @@ pub fn Ranking.is_variant(self, sibling: Sibling) -> Bool {
 
 pub fn rank(parent: Place, shapes: Shapes) -> Ranking {
   from parent
+  claim identical(result.parent, parent)
+  claim every sibling in result.siblings { sibling.shape == shapes.of(sibling.place) }
 
   var siblings = parent.children().map(place => Sibling { place, shape: shapes.of(place) })
   var groups = group_by_shape(siblings)
@@ -98,20 +122,10 @@ fn surprise(
   highest
 }
 
-spec fn count_shape(siblings: [Sibling], shape: Shape) -> Int {
-  siblings.count(sibling => sibling.shape == shape)
-}
-
 fn in_order(take siblings: List<Sibling>, groups: Map<Shape, Group>) -> List<Sibling> {
   from siblings
   claim is_permutation(result, old siblings)
-
-  // However many are shown, if a unique shape is left out then no shape is shown twice.
-  claim every at, sibling in result {
-    if count_shape(old siblings, sibling.shape) == 1 {
-      every shape: Shape { count_shape(result[..at], shape) <= 1 }
-    }
-  }
+  claim has_unique_shapes_first(result)
 
   var examples = List<Sibling>(), others = List<Sibling>(), seen = Set<Shape>()
   for at, sibling in siblings {
