@@ -1,4 +1,5 @@
 // The tree that a settings file is read into, whatever its format.
+part proofs/entries
 
 // The JSON library reads no deeper than this, and the functions that walk the tree recurse.
 pub const max_nesting = 10_000
@@ -67,12 +68,60 @@ pub fn Place.children(self) -> List<Place> {
   places
 }
 
+// These siblings and all that's in them, in the file's order, each with its index.
+pub spec fn in_file_order(siblings: [Entry]) -> [(Entry, Int)] {
+  decreases siblings.sum(sibling => sibling.size)
+  claim result.size == siblings.sum(sibling => sibling.size)
+
+  last = siblings.last() else return []
+  index = siblings.size - 1
+  in_file_order(siblings[..index]) + [(last, index)] + in_file_order(last.children)
+}
+
+// The file has this entry at this number, and then all that's nested in it.
+pub spec fn Place.is_in(self, root: Entry) -> Bool {
+  0 <= @number
+    and @number + @entry.size <= root.size
+    and identical(in_file_order([root])[@number], (@entry, @index))
+    and identical(
+      in_file_order([root])[@number + 1..@number + @entry.size],
+      in_file_order(@entry.children),
+    )
+}
+
+// No two entries of a file have the same number.
+pub proof fn numbers_are_unique(root: Entry, a: Place, b: Place) {
+  require a.is_in(root), b.is_in(root), a.number == b.number
+  claim identical(a, b)
+}
+
 // Returns the entry with this number, after all those that contain it.
 pub fn path_to(root: Entry, number: Int) -> List<Place>? {
+  claim (result is not none) == (0 <= number < root.size)
+  claim if result is some(path) {
+    path.size > 0
+      and identical(path[0].entry, root)
+      and path[path.size - 1].number == number
+      and path[path.size - 1].is_in(root)
+  }
+
   var place = Place.root(root), path = List<Place>()
   path.push(place)
   while place.number != number {
-    place = try place.children().first_where(child => 0 <= number - child.number < child.entry.size)
+    invariant place.is_in(root)
+    invariant path.size > 0
+      and identical(path[0].entry, root)
+      and identical(path[path.size - 1], place)
+    invariant if 0 <= number < root.size { 0 <= number - place.number < place.entry.size }
+
+    children = place.children()
+    prove every child in children { child.is_in(root) } by { child_is_in(root, place, child) }
+    prove if 0 <= number < root.size {
+      holder = children[index_at(place.entry.children, number - place.number - 1)]
+      0 <= number - holder.number < holder.entry.size
+    }
+
+    place = try children.first_where(child => 0 <= number - child.number < child.entry.size)
     path.push(place)
   }
 
