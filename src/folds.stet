@@ -32,6 +32,7 @@ pub type Fold { pub readonly label: Label, pub readonly hidden: Int }
 // Folds everything that's inside an entry.
 pub fn Fold.inside(place: Place) -> Fold {
   claim result.hidden == place.entry.children.sum(child => child.size)
+  claim result.label.number == place.number and result.label.skipped == 0
 
   Fold { label: Label { number: place.number }, hidden: place.entry.size - 1 }
 }
@@ -43,6 +44,7 @@ pub fn Fold.after(ranking: Ranking, shown: Size) -> Fold {
   // The count is all of the parent's entries but those of the siblings that aren't folded.
   claim result.hidden + ranking.siblings[..shown].sum(sibling => sibling.place.entry.size)
     == ranking.parent.entry.children.sum(child => child.size)
+  claim result.label.number == ranking.parent.number and result.label.skipped == shown
 
   Fold {
     label: Label { number: ranking.parent.number, skipped: shown },

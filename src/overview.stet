@@ -5,7 +5,6 @@ import ./long_values
 import ./notes
 import ./plan { Plan, Section }
 import ./screen { Dimensions, Screen, TooNarrow, ellipsis, fit, fit_end, printable, width }
-import ./shapes { Shapes }
 import ./summaries
 import ./wording
 
@@ -45,6 +44,8 @@ pub fn draw(root: Entry, label: Label, limits: Dimensions) -> Screen {
 
 // `path` leads from the root to the container.
 fn container_rows(path: [Place], label: Label, limits: Dimensions) -> List<Text> {
+  proved require path.size > 0 and path[path.size - 1].is_in(path[0].entry)
+
   root = path[0].entry
   top = path[path.size - 1]
   if root.size == 1 and label.skipped == 0 {
@@ -54,13 +55,9 @@ fn container_rows(path: [Place], label: Label, limits: Dimensions) -> List<Text>
   if label.skipped >= top.entry.children.size { fail UnknownLabel {} }
 
   has_heading = limits.rows >= min_rows_for_heading
-  layout = plan.make(
-    top,
-    label.skipped,
-    Shapes(root),
-    limits.rows - Int(has_heading),
-    (section, rank) => { can_open(section, rank, limits.columns) },
-  )
+  layout = plan.make(root, top, label.skipped, limits.rows - Int(has_heading), (section, rank) => {
+    can_open(section, rank, limits.columns)
+  })
 
   section = layout.section(top) else panic("the top is always opened")
   var page = Page { columns: limits.columns, file_size: root.size }

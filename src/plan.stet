@@ -2,9 +2,9 @@
 //
 // It starts with everything folded, and keeps unfolding whatever is worth the most until the rows
 // run out.
-import ./entries { Place }
-import ./ranking { Ranking, rank }
-import ./shapes { Shapes }
+import ./entries { Entry, Place }
+import ./ranking { Ranking, Sibling, count_index, count_shape, rank }
+import ./shapes { Shape, Shapes }
 
 // Opening a container for just a child and a fold would tell less than its closed row does.
 const min_rows_to_open = 3
@@ -30,12 +30,49 @@ const worth_of_share = 0.4
 // An opened container. It shows the siblings whose ranks are in `start..end`, and folds the later
 // ones. It has a `start` if a label opened it, and then the earlier ones were shown by another run.
 // `worth` is 1 at the top, and less for what's nested.
-pub data Section { ranking: Ranking, depth: Int, worth: F64, start: Size, end: Size }
+pub type Section {
+  pub readonly ranking: Ranking,
+  pub readonly depth: Int,
+  worth: F64,
+  pub readonly start: Size,
+  pub readonly end: Size,
+}
+  claim @start <= @end <= @ranking.siblings.size
 
-pub fn Section.has_fold(self) -> Bool { @end < @ranking.siblings.size }
+pub spec fn Section.skipped(self) -> [Sibling] { @ranking.siblings[..@start] }
+pub spec fn Section.shown(self) -> [Sibling] { @ranking.siblings[@start..@end] }
+pub spec fn Section.folded(self) -> [Sibling] { @ranking.siblings[@end..] }
+
+// Each child of the container is shown, is in the fold, or was skipped by the label, and just once.
+pub proof fn no_child_is_lost_or_repeated(section: Section, index: Int) {
+  require 0 <= index < section.ranking.parent.entry.children.size
+  claim count_index(section.skipped(), index)
+      + count_index(section.shown(), index)
+      + count_index(section.folded(), index)
+    == 1
+}
+
+// If a sibling with a unique shape is in the fold, then no shape is shown twice, even when those
+// that were shown on the way to this label are counted.
+pub proof fn unique_shapes_are_shown_first(section: Section, at: Int, shape: Shape) {
+  require 0 <= at < section.folded().size
+  require count_shape(section.ranking.siblings, section.folded()[at].shape) == 1
+  claim count_shape(section.skipped(), shape) + count_shape(section.shown(), shape) <= 1
+}
+
+pub fn Section.has_fold(self) -> Bool {
+  claim result == not @folded().is_empty()
+
+  @end < @ranking.siblings.size
+}
 
 // Returns the ranks of the siblings that are shown, in the file's order.
 pub fn Section.shown_ranks(self) -> List<Int> {
+  claim is_permutation(result, range_list(@start, @end))
+  claim every at in 1..result.size {
+    @ranking.siblings[result[at - 1]].place.index <= @ranking.siblings[result[at]].place.index
+  }
+
   List
     .filled_by(@end - @start, offset => @start + offset)
     .sorted_by(rank => @ranking.siblings[rank].place.index)
@@ -46,11 +83,13 @@ fn Section.rows_up_to(self, end: Size) -> Int { end - @start + Int(end < @rankin
 // Exact repeats tell nothing new, so they're only shown if that does away with the fold, or if the
 // user opened a fold of them.
 fn Section.next_end(self) -> Size {
+  claim @end <= result <= @ranking.siblings.size
+
   is_pointless = @start == 0 and @ranking.siblings[@end].is_repeat
   size = @ranking.siblings.size
 
   // A fold takes a row, so a last sibling might as well have that row itself.
-  if is_pointless or @end + 2 == size { size } else { @end + 1 }
+  if is_pointless or @end + 2 >= size { size } else { @end + 1 }
 }
 
 fn Section.next_child_worth(self) -> F64 {
@@ -91,11 +130,27 @@ fn Section.is_all_or_nothing(self, rank: Int) -> Bool {
 
 // The sections, by the numbers of their containers.
 pub type Plan { sections: Map<Int, Section> }
+  claim every number, section in @sections { section.ranking.parent.number == number }
 
 pub fn Plan.section(self, place: Place) -> read Section? { @sections.get(place.number) }
 
 // A chance to show one more child of a container, which may still be closed.
 data Step { parent: Place, depth: Int, worth: F64, is_all_or_nothing: Bool = false }
+
+spec fn Step.is_under(self, root: Entry, top: Place) -> Bool {
+  @parent.is_in(root)
+    and @parent.entry.children.size > 0
+    and if @depth == 0 {
+      identical(@parent, top)
+    } else {
+      @depth > 0 and @parent.number > top.number
+    }
+}
+
+// Only the top leaves out any siblings, and it leaves out as many as its label says.
+pub spec fn Section.is_planned(self, root: Entry, top: Place, skipped: Int) -> Bool {
+  @ranking.is_of(root) and @start == if @ranking.parent.number == top.number { skipped } else { 0 }
+}
 
 fn is_better(a: Step, b: Step) -> Bool {
   if a.worth == b.worth { a.parent.number < b.parent.number } else { a.worth > b.worth }
@@ -103,26 +158,37 @@ fn is_better(a: Step, b: Step) -> Bool {
 
 // `can_open` is given a section and the rank of a container that it shows.
 pub fn make(
+  root: Entry,
   top: Place,
   skipped: Size,
-  shapes: Shapes,
   rows: Int,
   can_open: fn(Section, Int) -> Bool,
 ) -> Plan {
   from top
   require rows >= 1, skipped < top.entry.children.size
+  proved require top.is_in(root)
+  claim result.sections.has(top.number)
+  claim every _, section in result.sections { section.is_planned(root, top, skipped) }
 
-  var plan = Plan { sections: Map() }, steps = Heap<Step>(), rows_left = rows
+  shapes = Shapes(root)
+  var sections = Map<Int, Section>(), steps = Heap<Step>(), rows_left = rows
   steps.push(Step { parent: top, depth: 0, worth: 1.0 }, is_better)
   while steps.pop(is_better) is some(step) {
-    children = step.parent.entry.children.size
-    if not plan.sections.has(step.parent.number) {
+    invariant sections.has(top.number)
+      or (not steps.is_empty() and every next in steps.items() { next.depth == 0 })
+    invariant every next in steps.items() { next.is_under(root, top) }
+    invariant every number, section in sections {
+      section.ranking.parent.number == number and section.is_planned(root, top, skipped)
+    }
+
+    if not sections.has(step.parent.number) {
+      children = step.parent.entry.children.size
       needed = if step.is_all_or_nothing { children } else { min(children, min_rows_to_open) }
       if step.depth > 0 and rows_left < needed { continue }
 
       ranking = rank(step.parent, shapes)
       start = if step.depth == 0 { skipped } else { 0 }
-      plan.sections[step.parent.number] = Section {
+      sections[step.parent.number] = Section {
         ranking,
         depth: step.depth,
         worth: step.worth,
@@ -133,15 +199,17 @@ pub fn make(
       rows_left -= 1  // The section starts as one fold.
     }
 
-    edit section = plan.sections.get(step.parent.number) else panic("it was just opened")
+    edit section = sections.get(step.parent.number) else panic("it was just opened")
     first = section.end
-    end = if step.is_all_or_nothing { children } else { section.next_end() }
+    end = if step.is_all_or_nothing { section.ranking.siblings.size } else { section.next_end() }
     cost = section.rows_up_to(end) - section.rows_up_to(first)
     if cost > rows_left { continue }
     rows_left -= cost
     section.end = end
 
     for rank in first..end {
+      invariant every next in steps.items() { next.is_under(root, top) }
+
       child = section.ranking.siblings[rank].place
       if child.entry.size == 1 or not can_open(section, rank) { continue }
       inside = Step {
@@ -151,6 +219,8 @@ pub fn make(
         is_all_or_nothing: section.is_all_or_nothing(rank),
       }
 
+      proof entries.child_is_in(root, section.ranking.parent, child)
+      prove inside.is_under(root, top)
       steps.push(inside, is_better)
     }
 
@@ -159,5 +229,5 @@ pub fn make(
     }
   }
 
-  plan
+  Plan { sections }
 }

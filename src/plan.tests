@@ -20,7 +20,7 @@ fn sketch_section(plan: Plan, place: Place) -> Text {
 fn sketch(text: Str, rows: Int) -> Text {
   root = json_reader.parse(text)
   top = Place.root(root)
-  sketch_section(make(top, 0, Shapes(root), rows, (_, _) => true), top)
+  sketch_section(make(root, top, 0, rows, (_, _) => true), top)
 }
 
 const hosts = `[{"a": 1}, {"a": 2}, {"a": 3}, {"a": 4}, {"a": 5}, {"a": 6}, {"b": 7}]`

@@ -64,6 +64,19 @@ pub spec fn has_unique_shapes_first(siblings: [Sibling]) -> Bool {
   }
 }
 
+// This is the ranking that any run makes for its container in this file.
+pub spec fn Ranking.is_of(self, root: Entry) -> Bool {
+  @parent.is_in(root) and identical(self, rank(@parent, Shapes(root)))
+}
+
+// A label's number leads to the same siblings in the same order, whatever the size of the screen.
+pub proof fn a_number_has_one_ranking(root: Entry, a: Ranking, b: Ranking) {
+  require a.is_of(root), b.is_of(root), a.parent.number == b.parent.number
+  claim identical(a, b)
+
+  entries.numbers_are_unique(root, a.parent, b.parent)
+}
+
 pub fn Ranking.group(self, sibling: Sibling) -> read Group {
   @groups.get(sibling.shape) else panic("every sibling's shape has a group")
 }
