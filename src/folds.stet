@@ -1,12 +1,15 @@
 // Folds, and the labels that name them.
 import ./entries { Place }
 import ./ranking { Ranking }
+import ./screen { is_plain }
 
 // Names the children of the entry with this number, apart from the first `skipped` in their
 // ranking. It's written as @12, or as @12+3 if it skips three.
 pub data Label { number: Int, skipped: Size = 0 }
 
 pub fn Label.text(self) -> Text {
+  claim is_plain(result)
+
   if @skipped == 0 { "@{@number}" } else { "@{@number}+{@skipped}" }
 }
 

@@ -1,9 +1,15 @@
 // Shows one value in full, wrapped over several rows. Its label counts characters, not siblings.
 import ./folds { Label }
-import ./screen { Dimensions, TooNarrow, first_columns, printable, width }
+import ./screen {
+  Dimensions, TooNarrow, first_columns, fits, is_plain, is_printable, printable, width,
+}
 
 // Returns none if the label skips past the end of the text.
 pub fn wrap(text: Str, label: Label, limits: Dimensions) -> List<Text>? {
+  claim if succeeds and result is some(rows) {
+    every row in rows { fits(row, limits.columns) }
+  }
+
   safe = printable(text)
   characters = safe.char_count()
   if label.skipped >= characters { return none }
@@ -12,7 +18,11 @@ pub fn wrap(text: Str, label: Label, limits: Dimensions) -> List<Text>? {
   // The last row keeps room for the longest label that it could need.
   longest_tag = tag(Label { ..label, skipped: characters })
   var rest = safe[skipped_bytes..], rows = List<Text>()
+  proof utf8_chars_cut(safe, skipped_bytes)
   while not rest.is_empty() {
+    invariant is_printable(rest) and rest.char_count() <= characters
+    invariant every row in rows { fits(row, limits.columns) }
+
     is_cut = rows.size == limits.rows - 1 and width(rest) > limits.columns
     row = first_columns(
       rest,
@@ -21,7 +31,14 @@ pub fn wrap(text: Str, label: Label, limits: Dimensions) -> List<Text>? {
     if row.is_empty() { fail TooNarrow { enough_columns: longest_tag.size + 2 } }
     rest = rest[row.size..]
     if is_cut {
-      rows.push(row + tag(Label { ..label, skipped: characters - rest.char_count() }))
+      next_tag = tag(Label { ..label, skipped: characters - rest.char_count() })
+      prove next_tag.size <= longest_tag.size by {
+        no_more_digits(characters - rest.char_count(), characters)
+      }
+
+      proof screen.plain_text_fits(next_tag)
+      proof screen.widths_add_up(row, next_tag)
+      rows.push(row + next_tag)
       break
     }
 
@@ -32,4 +49,15 @@ pub fn wrap(text: Str, label: Label, limits: Dimensions) -> List<Text>? {
 }
 
 // Follows a value that was cut short.
-pub fn tag(label: Label) -> Text { " [cut {label.text()}]" }
+pub fn tag(label: Label) -> Text {
+  claim is_plain(result)
+
+  " [cut {label.text()}]"
+}
+
+proof fn no_more_digits(smaller: Int, larger: Int) {
+  require 0 <= smaller <= larger
+  claim decimal(smaller).size <= decimal(larger).size
+
+  if smaller >= 10 { no_more_digits(smaller / 10, larger / 10) }
+}

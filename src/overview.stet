@@ -4,7 +4,10 @@ import ./folds { Fold, Label }
 import ./long_values
 import ./notes
 import ./plan { Plan, Section }
-import ./screen { Dimensions, Screen, TooNarrow, ellipsis, fit, fit_end, printable, width }
+import ./screen {
+  Dimensions, Extent, Screen, TooNarrow, ellipsis, fit, fit_end, fits, is_plain, plain_text_fits,
+  widths_add_up, printable, width,
+}
 import ./summaries
 import ./wording
 
@@ -45,6 +48,9 @@ pub fn draw(root: Entry, label: Label, limits: Dimensions) -> Screen {
 // `path` leads from the root to the container.
 fn container_rows(path: [Place], label: Label, limits: Dimensions) -> List<Text> {
   proved require path.size > 0 and path[path.size - 1].is_in(path[0].entry)
+  claim if succeeds {
+    every row in result { fits(row, limits.columns) }
+  }
 
   root = path[0].entry
   top = path[path.size - 1]
@@ -71,7 +77,9 @@ fn container_rows(path: [Place], label: Label, limits: Dimensions) -> List<Text>
 }
 
 // Says which part of the file this is, and how many entries it has.
-fn heading(path: [Place], label: Label, count: Int, has_folds: Bool, columns: Int) -> Text {
+fn heading(path: [Place], label: Label, count: Int, has_folds: Bool, columns: Extent) -> Text {
+  claim fits(result, columns)
+
   more: Str = if label.skipped > 0 { "more " } else { "" }
   total = count.with_noun("{more}entry", "{more}entries")
   var text = copy total
@@ -106,7 +114,8 @@ fn whole_row(section: Section, rank: Int, columns: Int) -> Text? {
   if width(row) + alike_mark(section, rank).size <= columns { row } else { none }
 }
 
-type Page { columns: Int, file_size: Int, rows: List<Text> = [], has_folds: Bool = false }
+type Page { columns: Extent, file_size: Int, rows: List<Text> = [], has_folds: Bool = false }
+  claim every row in @rows { fits(row, @columns) }
 
 fn Page.add_text(edit self, text: Str) { @rows.push(fit(text, @columns)) }
 
@@ -115,11 +124,17 @@ fn Page.add_note(edit self, remarks: [Text]) {
   edit row = @rows[@rows.size - 1]
   room = @columns - width(row) - " # ".size
   if not remarks.is_empty() and room >= min_note_columns {
-    row.add(" # {fit(remarks.join("; "), room)}")
+    note = fit(remarks.join("; "), room)
+    proof plain_text_fits(" # ")
+    proof widths_add_up(" # ", note)
+    proof widths_add_up(row, " # {note}")
+    row.add(" # {note}")
   }
 }
 
 fn Page.add_section(edit self, layout: Plan, section: Section) {
+  claim @columns == old @columns
+
   for rank in section.shown_ranks() {
     inner = layout.section(section.ranking.siblings[rank].place)
     @add_sibling(section, rank, is_open: inner is not none)
@@ -155,7 +170,10 @@ fn Page.add_sibling(edit self, section: Section, rank: Int, is_open: Bool) {
 fn Page.add_value(edit self, text: Str, label: Label) {
   tag = long_values.tag(label)
   if width(printable(text)) <= @columns or 2 * tag.size > @columns { return @add_text(text) }
-  @rows.push(fit(text, @columns - tag.size) + tag)
+  start = fit(text, @columns - tag.size)
+  proof plain_text_fits(tag)
+  proof widths_add_up(start, tag)
+  @rows.push(start + tag)
 }
 
 // The title is cut to make room for the count and the label.
@@ -172,6 +190,9 @@ fn Page.add_fold(edit self, title: Str, fold: Fold) {
   }
 
   start = fit(title, @columns - tag.size - 1)
+  proof plain_text_fits(tag)
+  proof plain_text_fits(" {tag}")
+  proof widths_add_up(start, " {tag}")
   @rows.push(if start.is_empty() { tag } else { "{start} {tag}" })
   @has_folds = true
 }

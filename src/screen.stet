@@ -6,28 +6,88 @@ pub const ellipsis = "..."
 // Terminals disagree about emoji that are made of several characters, so this takes the widest
 // reading: the parts aren't joined, and the selector U+FE0F widens the character before it.
 fn char_width(c: Char) -> Size {
-  if c == '\u{fe0f}' { 1 } else { unicode.char_width(c) }
+  if c is ' '..='~' | '\u{fe0f}' { 1 } else { unicode.char_width(c) }
+}
+
+fn is_safe(c: Char) -> Bool {
+  // These are the codes that a terminal acts on.
+  claim if c is '\u{0}'..='\u{1f}' | '\u{7f}'..='\u{9f}' { not result }
+
+  c is ' '..='~' or (not c.is_unsafe_to_print() and unicode.is_printable(c))
+}
+
+// What `char_width` and `is_safe` say of a whole text, for claims.
+pub spec fn columns_of(text: [u8]) -> Int {
+  claim result >= 0
+
+  utf8_chars(text).sum(point => point_width(point))
+}
+
+pub spec fn is_printable(text: [u8]) -> Bool {
+  is_utf8(text) and utf8_chars(text).all(point => char_for(point) is some(c) and is_safe(c))
+}
+
+pub spec fn fits(text: [u8], columns: Int) -> Bool {
+  is_printable(text) and columns_of(text) <= columns
+}
+
+spec fn char_for(point: Int) -> Char? { Char.of(try u32.of(point)) }
+
+spec fn point_width(point: Int) -> Int {
+  claim result >= 0
+
+  if char_for(point) is some(c) { char_width(c) } else { 0 }
+}
+
+// Printable ASCII, which is all that the overview's own words use.
+pub spec fn is_plain(text: [u8]) -> Bool {
+  every byte in text { ' ' <= byte <= '~' }
+}
+
+pub proof fn plain_text_fits(text: [u8]) {
+  require is_plain(text)
+  claim is_printable(text) and columns_of(text) == text.size
+
+  if text.size > 0 { plain_text_fits(text[1..]) }
+}
+
+pub proof fn widths_add_up(a: [u8], b: [u8]) {
+  require is_printable(a), is_printable(b)
+  claim is_printable(a + b) and columns_of(a + b) == columns_of(a) + columns_of(b)
+
+  utf8_chars_join(a, b)
 }
 
 // Returns the most columns that the text can take, if it's printable.
 pub fn width(text: Str) -> Int {
+  claim result == columns_of(text)
+
   var total = 0
   for c in text.chars { total += char_width(c) }
   total
 }
 
-fn is_safe(c: Char) -> Bool { not c.is_unsafe_to_print() and unicode.is_printable(c) }
+fn escape(c: Char) -> Text {
+  claim is_plain(result)
+
+  if c == '\n' { "\\n" } else { "\\u{Int(c).hex(4)}" }
+}
 
 // Replaces control codes and other characters that can't be seen with escapes such as \u001b.
 pub fn printable(text: Str) -> Text {
+  claim is_printable(result)
+
   var safe = ""
   for c in text.chars {
+    invariant is_printable(safe)
+
     if is_safe(c) {
       safe.push_char(c)
-    } else if c == '\n' {
-      safe.add("\\n")
     } else {
-      safe.add("\\u{Int(c).hex(4)}")
+      escaped = escape(c)
+      proof plain_text_fits(escaped)
+      proof widths_add_up(safe, escaped)
+      safe.add(escaped)
     }
   }
 
@@ -36,10 +96,20 @@ pub fn printable(text: Str) -> Text {
 
 // Returns the longest start of the text that fits in `columns`.
 pub fn first_columns(text: Str, columns: Int) -> Str {
-  var used = 0
-  for (at, c) in unicode.char_indices(text) {
+  claim result.size <= text.size and result == text[..result.size]
+  claim result.is_empty() or columns_of(result) <= columns
+  claim if columns_of(text) <= columns { result == text }
+  claim if is_printable(text) { is_printable(result) and is_printable(text[result.size..]) }
+
+  var used = 0, at = 0
+  for c in text.chars {
+    invariant 0 <= at <= text.size and text.is_boundary(at) and _rest == text.bytes[at..]
+    invariant used + columns_of(_rest) == columns_of(text) and (at == 0 or used <= columns)
+
+    proof utf8_chars_cut(text, at)
     used += char_width(c)
     if used > columns { return text[..at] }
+    at += c.utf8_size()
   }
 
   text
@@ -47,9 +117,15 @@ pub fn first_columns(text: Str, columns: Int) -> Str {
 
 // Returns the text in printable form, and ends it with an ellipsis if it had to be cut to fit.
 pub fn fit(text: Str, columns: Int) -> Text {
+  claim if columns >= 0 { fits(result, columns) } else { result.is_empty() }
+
   safe = printable(text)
   if width(safe) <= columns { return safe }
-  first_columns(safe, columns - ellipsis.size) + ellipsis.first_bytes(max(columns, 0))
+  start = first_columns(safe, columns - ellipsis.size)
+  dots = ellipsis.first_bytes(max(columns, 0))
+  proof plain_text_fits(dots)
+  proof widths_add_up(start, dots)
+  start + dots
 }
 
 // The same as `fit`, but it cuts off the start.
@@ -69,19 +145,24 @@ pub data Dimensions { rows: Extent, columns: Extent }
 // A fold's count and label are never cut, so a screen can be too narrow for them.
 pub data TooNarrow { enough_columns: Int }
 
-// All of the overview goes through a Screen, so a mistake in the layout stops the program before
-// anything is printed.
+// All of the overview goes through a Screen.
 pub type Screen { pub readonly limits: Dimensions, lines: List<Text> }
   claim @lines.size <= @limits.rows
-  claim every line in @lines { is_showable(line, @limits.columns) }
+  claim every line in @lines { fits(line, @limits.columns) }
 
 fn is_showable(line: Str, columns: Int) -> Bool {
-  width(line) <= columns and line.chars.all(is_safe)
+  claim result == fits(line, columns)
+
+  characters = line.char_list()
+  prove every at, c in characters { char_for(utf8_chars(line)[at]) == c }
+  width(line) <= columns and characters.all(is_safe)
 }
 
 pub fn Screen.new(limits: Dimensions) -> Screen { Screen { limits, lines: [] } }
 
 pub fn Screen.add(edit self, take line: Text) {
+  proved require fits(line, @limits.columns)
+
   if @lines.size == @limits.rows { panic("the layout has too many rows") }
   if not is_showable(line, @limits.columns) { panic("a row is too wide, or isn't printable") }
   @lines.push(line)

@@ -11,6 +11,12 @@ test "control codes and direction marks are escaped" {
   expect printable("a\u{1b}[2J\t\u{9b}\u{202e}é\n") == `a\u001b[2J\u0009\u009b\u202eé\n`
 }
 
+test "ASCII, which has a shortcut, is measured as Unicode's tables have it" {
+  c = Char(u8(each(0..128)))
+  expect char_width(c) == unicode.char_width(c)
+  expect is_safe(c) == (unicode.is_printable(c) and not c.is_unsafe_to_print())
+}
+
 test "an emoji is measured at its widest" {
   expect width("❤\u{fe0f}") == 2
   expect width("👍🏽") == 4
