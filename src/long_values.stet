@@ -6,6 +6,7 @@ import ./screen {
 
 // Returns none if the label skips past the end of the text.
 pub fn wrap(text: Str, label: Label, limits: Dimensions) -> List<Text>? {
+  claim if succeeds and result is some(rows) { rows.size <= limits.rows }
   claim if succeeds and result is some(rows) {
     every row in rows { fits(row, limits.columns) }
   }
@@ -20,6 +21,7 @@ pub fn wrap(text: Str, label: Label, limits: Dimensions) -> List<Text>? {
   var rest = safe[skipped_bytes..], rows = List<Text>()
   proof utf8_chars_cut(safe, skipped_bytes)
   while not rest.is_empty() {
+    invariant rows.size < limits.rows or (rows.size == limits.rows and rest.is_empty())
     invariant is_printable(rest) and rest.char_count() <= characters
     invariant every row in rows { fits(row, limits.columns) }
 

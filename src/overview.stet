@@ -41,13 +41,19 @@ pub fn draw(root: Entry, label: Label, limits: Dimensions) -> Screen {
   }
 
   var screen = Screen(limits)
-  for row in take rows { screen.add(row) }
+  for at, row in take rows {
+    invariant screen.limits == limits and screen.lines.size == at
+
+    screen.add(row)
+  }
+
   screen
 }
 
 // `path` leads from the root to the container.
 fn container_rows(path: [Place], label: Label, limits: Dimensions) -> List<Text> {
   proved require path.size > 0 and path[path.size - 1].is_in(path[0].entry)
+  claim if succeeds { result.size <= limits.rows }
   claim if succeeds {
     every row in result { fits(row, limits.columns) }
   }
@@ -61,13 +67,17 @@ fn container_rows(path: [Place], label: Label, limits: Dimensions) -> List<Text>
   if label.skipped >= top.entry.children.size { fail UnknownLabel {} }
 
   has_heading = limits.rows >= min_rows_for_heading
-  layout = plan.make(root, top, label.skipped, limits.rows - Int(has_heading), (section, rank) => {
-    can_open(section, rank, limits.columns)
-  })
+  var layout = plan.make(
+    root,
+    top,
+    label.skipped,
+    limits.rows - Int(has_heading),
+    (section, rank) => { can_open(section, rank, limits.columns) },
+  )
 
-  section = layout.section(top) else panic("the top is always opened")
+  section = layout.take_section(top) else panic("the top is always opened")
   var page = Page { columns: limits.columns, file_size: root.size }
-  page.add_section(layout, section)
+  page.add_section(edit layout, section)
   if has_heading {
     count = Fold.after(section.ranking, label.skipped).hidden
     page.rows.insert(0, heading(path, label, count, page.has_folds, limits.columns))
@@ -121,6 +131,8 @@ fn Page.add_text(edit self, text: Str) { @rows.push(fit(text, @columns)) }
 
 // Adds a note to the last row, in the columns that it has left.
 fn Page.add_note(edit self, remarks: [Text]) {
+  claim @rows.size == old @rows.size
+
   edit row = @rows[@rows.size - 1]
   room = @columns - width(row) - " # ".size
   if not remarks.is_empty() and room >= min_note_columns {
@@ -132,13 +144,18 @@ fn Page.add_note(edit self, remarks: [Text]) {
   }
 }
 
-fn Page.add_section(edit self, layout: Plan, section: Section) {
+fn Page.add_section(edit self, edit layout: Plan, section: Section) {
   claim @columns == old @columns
+  claim if succeeds {
+    @rows.size + layout.rows() == old @rows.size + (old layout).rows() + section.rows()
+  }
 
-  for rank in section.shown_ranks() {
-    inner = layout.section(section.ranking.siblings[rank].place)
+  for done, rank in section.shown_ranks() {
+    invariant @rows.size + layout.rows() == old @rows.size + (old layout).rows() + done
+
+    inner = layout.take_section(section.ranking.siblings[rank].place)
     @add_sibling(section, rank, is_open: inner is not none)
-    if inner is some(opened) { @add_section(layout, opened) }
+    if inner is some(opened) { @add_section(edit layout, opened) }
   }
 
   if section.has_fold() {
@@ -149,6 +166,8 @@ fn Page.add_section(edit self, layout: Plan, section: Section) {
 }
 
 fn Page.add_sibling(edit self, section: Section, rank: Int, is_open: Bool) {
+  claim if succeeds { @rows.size == old @rows.size + 1 }
+
   place = section.ranking.siblings[rank].place
   mark: Text = if section.has_fold() { alike_mark(section, rank) } else { "" }
   var is_folded = false

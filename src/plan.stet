@@ -132,7 +132,17 @@ fn Section.is_all_or_nothing(self, rank: Int) -> Bool {
 pub type Plan { sections: Map<Int, Section> }
   claim every number, section in @sections { section.ranking.parent.number == number }
 
-pub fn Plan.section(self, place: Place) -> read Section? { @sections.get(place.number) }
+// A section takes a row for each sibling that it shows, and one for its fold.
+pub spec fn Section.rows(self) -> Int { @end - @start + Int(@end < @ranking.siblings.size) }
+
+pub spec fn Plan.rows(self) -> Int { @sections.values().sum(section => section.rows()) }
+
+// A section leaves the plan when it's drawn, so its rows can't be spent twice.
+pub fn Plan.take_section(edit self, place: Place) -> Section? {
+  claim @rows() == (old self).rows() - (result?.rows() else 0)
+
+  @sections.swap_remove(place.number)
+}
 
 // A chance to show one more child of a container, which may still be closed.
 data Step { parent: Place, depth: Int, worth: F64, is_all_or_nothing: Bool = false }
@@ -167,6 +177,7 @@ pub fn make(
   from top
   require rows >= 1, skipped < top.entry.children.size
   proved require top.is_in(root)
+  claim result.rows() <= rows
   claim result.sections.has(top.number)
   claim every _, section in result.sections { section.is_planned(root, top, skipped) }
 
@@ -174,6 +185,9 @@ pub fn make(
   var sections = Map<Int, Section>(), steps = Heap<Step>(), rows_left = rows
   steps.push(Step { parent: top, depth: 0, worth: 1.0 }, is_better)
   while steps.pop(is_better) is some(step) {
+    invariant rows_left >= 0
+      and rows_left + sections.values().sum(section => section.rows()) == rows
+    invariant sections.has(top.number) or sections.is_empty()
     invariant sections.has(top.number)
       or (not steps.is_empty() and every next in steps.items() { next.depth == 0 })
     invariant every next in steps.items() { next.is_under(root, top) }
@@ -199,6 +213,7 @@ pub fn make(
       rows_left -= 1  // The section starts as one fold.
     }
 
+    prove rows_left + sections.values().sum(section => section.rows()) == rows
     edit section = sections.get(step.parent.number) else panic("it was just opened")
     first = section.end
     end = if step.is_all_or_nothing { section.ranking.siblings.size } else { section.next_end() }
@@ -206,6 +221,7 @@ pub fn make(
     if cost > rows_left { continue }
     rows_left -= cost
     section.end = end
+    prove rows_left + sections.values().sum(each => each.rows()) == rows
 
     for rank in first..end {
       invariant every next in steps.items() { next.is_under(root, top) }

@@ -1,11 +1,11 @@
 import ./folds { Fold }
 import ./json_reader
 
-fn sketch_section(plan: Plan, place: Place) -> Text {
-  section = plan.section(place) else return ""
+fn sketch_section(edit plan: Plan, place: Place) -> Text {
+  section = plan.take_section(place) else return ""
   var parts = section.shown_ranks().map(rank => {
     child = section.ranking.siblings[rank].place
-    "{child.index}{sketch_section(plan, child)}"
+    "{child.index}{sketch_section(edit plan, child)}"
   })
 
   if section.has_fold() {
@@ -20,7 +20,8 @@ fn sketch_section(plan: Plan, place: Place) -> Text {
 fn sketch(text: Str, rows: Int) -> Text {
   root = json_reader.parse(text)
   top = Place.root(root)
-  sketch_section(make(root, top, 0, rows, (_, _) => true), top)
+  var plan = make(root, top, 0, rows, (_, _) => true)
+  sketch_section(edit plan, top)
 }
 
 const hosts = `[{"a": 1}, {"a": 2}, {"a": 3}, {"a": 4}, {"a": 5}, {"a": 6}, {"b": 7}]`

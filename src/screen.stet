@@ -146,7 +146,7 @@ pub data Dimensions { rows: Extent, columns: Extent }
 pub data TooNarrow { enough_columns: Int }
 
 // All of the overview goes through a Screen.
-pub type Screen { pub readonly limits: Dimensions, lines: List<Text> }
+pub type Screen { pub readonly limits: Dimensions, pub readonly lines: List<Text> }
   claim @lines.size <= @limits.rows
   claim every line in @lines { fits(line, @limits.columns) }
 
@@ -161,7 +161,9 @@ fn is_showable(line: Str, columns: Int) -> Bool {
 pub fn Screen.new(limits: Dimensions) -> Screen { Screen { limits, lines: [] } }
 
 pub fn Screen.add(edit self, take line: Text) {
+  proved require @lines.size < @limits.rows
   proved require fits(line, @limits.columns)
+  claim never panics
 
   if @lines.size == @limits.rows { panic("the layout has too many rows") }
   if not is_showable(line, @limits.columns) { panic("a row is too wide, or isn't printable") }
