@@ -1,5 +1,5 @@
 // Folds, and the labels that name them.
-import ./entries { Place }
+import ./entries { Entry, Place, in_file_order }
 import ./ranking { Ranking }
 import ./screen { is_plain }
 
@@ -13,6 +13,11 @@ pub fn Label.text(self) -> Text {
   if @skipped == 0 { "@{@number}" } else { "@{@number}+{@skipped}" }
 }
 
+// The file has a container with this number, and the label doesn't skip all of its children.
+pub spec fn Label.is_in(self, root: Entry) -> Bool {
+  0 <= @number < root.size and @skipped < in_file_order([root])[@number].0.children.size
+}
+
 // The @ may be left out.
 pub fn Label.parse(text: Str) -> Label? {
   (number, skipped) = text.trim_prefix("@").cut('+')
@@ -20,6 +25,11 @@ pub fn Label.parse(text: Str) -> Label? {
     number: try number.parse_digits(10),
     skipped: try Size.of(try (skipped else "0").parse_digits(10)),
   }
+}
+
+pub proof fn a_label_is_read_back(label: Label) {
+  require label.number >= 0
+  claim Label.parse(label.text()) == label
 }
 
 test "a label is read back as it was written" (number: Size, skipped: Size) {
@@ -32,10 +42,22 @@ expect Label.parse(each("", "@", "@-1", "@1+", "@1+2+3", "x", "@9999999999999999
 // `hidden` counts entries at every depth.
 pub type Fold { pub readonly label: Label, pub readonly hidden: Int }
 
+// Its label can be opened, and its count is that of the siblings that the label names.
+pub spec fn Fold.is_true_of(self, root: Entry) -> Bool {
+  @label.is_in(root) and every ranking: Ranking {
+    if ranking.is_of(root) and ranking.parent.number == @label.number {
+      @hidden == ranking.entries_from(@label.skipped)
+    }
+  }
+}
+
 // Folds everything that's inside an entry.
 pub fn Fold.inside(place: Place) -> Fold {
   claim result.hidden == place.entry.children.sum(child => child.size)
   claim result.label.number == place.number and result.label.skipped == 0
+  claim every root: Entry {
+    if place.is_in(root) and place.entry.size > 1 { result.is_true_of(root) }
+  }
 
   Fold { label: Label { number: place.number }, hidden: place.entry.size - 1 }
 }
@@ -48,6 +70,9 @@ pub fn Fold.after(ranking: Ranking, shown: Size) -> Fold {
   claim result.hidden + ranking.siblings[..shown].sum(sibling => sibling.place.entry.size)
     == ranking.parent.entry.children.sum(child => child.size)
   claim result.label.number == ranking.parent.number and result.label.skipped == shown
+  claim every root: Entry {
+    if ranking.is_of(root) { result.is_true_of(root) }
+  }
 
   Fold {
     label: Label { number: ranking.parent.number, skipped: shown },

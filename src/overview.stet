@@ -30,6 +30,10 @@ pub data UnknownLabel {}
 pub fn draw(root: Entry, label: Label, limits: Dimensions) -> Screen {
   claim if succeeds { result.limits == limits }
 
+  // A fold's label is never refused as unknown, and 80 columns are always enough to open it.
+  claim if label.is_in(root) { never (fails UnknownLabel) }
+  claim if label.is_in(root) and limits.columns >= 80 { succeeds }
+
   path = entries.path_to(root, label.number) else fail UnknownLabel {}
   top = path[path.size - 1]
   is_value = top.entry.children.is_empty() and (path.size > 1 or not top.entry.kind.is_container)
@@ -37,7 +41,7 @@ pub fn draw(root: Entry, label: Label, limits: Dimensions) -> Screen {
     text: Text = if path.size == 1 { top.entry.value } else { wording.leaf(top) }
     long_values.wrap(text, label, limits) else fail UnknownLabel {}
   } else {
-    container_rows(path, label, limits)
+    container_page(path, label, limits).rows
   }
 
   var screen = Screen(limits)
@@ -51,17 +55,30 @@ pub fn draw(root: Entry, label: Label, limits: Dimensions) -> Screen {
 }
 
 // `path` leads from the root to the container.
-fn container_rows(path: [Place], label: Label, limits: Dimensions) -> List<Text> {
+fn container_page(path: [Place], label: Label, limits: Dimensions) -> Page {
   proved require path.size > 0 and path[path.size - 1].is_in(path[0].entry)
-  claim if succeeds { result.size <= limits.rows }
+  proved require path[path.size - 1].number == label.number
   claim if succeeds {
-    every row in result { fits(row, limits.columns) }
+    result.rows.size <= limits.rows and result.columns == limits.columns
+  }
+
+  claim if label.is_in(path[0].entry) { never (fails UnknownLabel) }
+  claim if limits.columns >= 80 { never (fails TooNarrow) }
+
+  // What's shown and what's hidden add up to the container, or to what the opened fold said it hid.
+  claim if succeeds and label.skipped == 0 { result.entries == path[path.size - 1].entry.size - 1 }
+  claim every fold: Fold {
+    if succeeds and fold.label == label and fold.is_true_of(path[0].entry) {
+      result.entries == fold.hidden
+    }
   }
 
   root = path[0].entry
   top = path[path.size - 1]
+  var page = Page { root, columns: limits.columns }
   if root.size == 1 and label.skipped == 0 {
-    return [heading(path, label, 0, false, limits.columns)]
+    page.add_heading(path, label)
+    return page
   }
 
   if label.skipped >= top.entry.children.size { fail UnknownLabel {} }
@@ -76,14 +93,9 @@ fn container_rows(path: [Place], label: Label, limits: Dimensions) -> List<Text>
   )
 
   section = layout.take_section(top) else panic("the top is always opened")
-  var page = Page { columns: limits.columns, file_size: root.size }
   page.add_section(edit layout, section)
-  if has_heading {
-    count = Fold.after(section.ranking, label.skipped).hidden
-    page.rows.insert(0, heading(path, label, count, page.has_folds, limits.columns))
-  }
-
-  page.rows
+  if has_heading { page.add_heading(path, label) }
+  page
 }
 
 // Says which part of the file this is, and how many entries it has.
@@ -124,14 +136,26 @@ fn whole_row(section: Section, rank: Int, columns: Int) -> Text? {
   if width(row) + alike_mark(section, rank).size <= columns { row } else { none }
 }
 
-type Page { columns: Extent, file_size: Int, rows: List<Text> = [], has_folds: Bool = false }
+// `entries` counts those that the rows show, and those that their folds say they hide.
+type Page {
+  root: read Entry,
+  columns: Extent,
+  rows: List<Text> = [],
+  entries: Int = 0,
+  has_folds: Bool = false,
+}
   claim every row in @rows { fits(row, @columns) }
+
+fn Page.add_heading(edit self, path: [Place], label: Label) {
+  @rows.insert(0, heading(path, label, @entries, @has_folds, @columns))
+}
 
 fn Page.add_text(edit self, text: Str) { @rows.push(fit(text, @columns)) }
 
 // Adds a note to the last row, in the columns that it has left.
 fn Page.add_note(edit self, remarks: [Text]) {
   claim @rows.size == old @rows.size
+  claim every at, row in old @rows { @rows[at].starts_with(row) }
 
   edit row = @rows[@rows.size - 1]
   room = @columns - width(row) - " # ".size
@@ -145,17 +169,33 @@ fn Page.add_note(edit self, remarks: [Text]) {
 }
 
 fn Page.add_section(edit self, edit layout: Plan, section: Section) {
-  claim @columns == old @columns
+  proved require section.ranking.is_of(@root) and layout.has_only_whole_sections(@root)
+  claim layout.has_only_whole_sections(@root)
+  claim @columns == old @columns and identical(@root, old @root)
+  claim if @columns >= 80 { succeeds }
   claim if succeeds {
     @rows.size + layout.rows() == old @rows.size + (old layout).rows() + section.rows()
   }
 
-  for done, rank in section.shown_ranks() {
-    invariant @rows.size + layout.rows() == old @rows.size + (old layout).rows() + done
+  claim if succeeds {
+    @entries == old @entries + section.ranking.entries_from(section.start)
+  }
 
-    inner = layout.take_section(section.ranking.siblings[rank].place)
+  ranks = section.shown_ranks()
+  for done, rank in ranks {
+    invariant layout.has_only_whole_sections(@root)
+    invariant @columns == old @columns and identical(@root, old @root)
+    invariant @rows.size + layout.rows() == old @rows.size + (old layout).rows() + done
+    invariant @entries == old @entries + ranks[..done].sum(each => section.size_at(each))
+
+    place = section.ranking.siblings[rank].place
+    proof entries.child_is_in(@root, section.ranking.parent, place)
+    inner = layout.take_section(place)
     @add_sibling(section, rank, is_open: inner is not none)
-    if inner is some(opened) { @add_section(edit layout, opened) }
+    if inner is some(opened) {
+      proof entries.numbers_are_unique(@root, opened.ranking.parent, place)
+      @add_section(edit layout, opened)
+    }
   }
 
   if section.has_fold() {
@@ -166,15 +206,23 @@ fn Page.add_section(edit self, edit layout: Plan, section: Section) {
 }
 
 fn Page.add_sibling(edit self, section: Section, rank: Int, is_open: Bool) {
+  proved require section.start <= rank < section.end
+  proved require section.ranking.siblings[rank].place.is_in(@root)
+  claim if @columns >= 80 { succeeds }
   claim if succeeds { @rows.size == old @rows.size + 1 }
+  claim if succeeds {
+    @entries == old @entries + if is_open { 1 } else { section.size_at(rank) }
+  }
 
   place = section.ranking.siblings[rank].place
   mark: Text = if section.has_fold() { alike_mark(section, rank) } else { "" }
   var is_folded = false
+  @entries += 1
   if is_open {
     @add_text(indent(section) + wording.title(place) + mark)
   } else if whole_row(section, rank, @columns) is some(row) {
     @add_text(row + mark)
+    @entries += place.entry.size - 1
   } else if place.entry.size == 1 {
     @add_value(indent(section) + wording.leaf(place), Label { number: place.number })
   } else {
@@ -197,6 +245,15 @@ fn Page.add_value(edit self, text: Str, label: Label) {
 
 // The title is cut to make room for the count and the label.
 fn Page.add_fold(edit self, title: Str, fold: Fold) {
+  proved require fold.is_true_of(@root)
+  claim if @columns >= 80 { succeeds }
+  claim if succeeds { @entries == old @entries + fold.hidden }
+  claim if succeeds {
+    @rows.last() is some(row)
+      and (row.ends_with("[{fold.hidden} hidden {fold.label.text()}]")
+        or row.ends_with("+{fold.hidden} {fold.label.text()}"))
+  }
+
   tag = if @columns >= min_columns_for_words {
     "[{fold.hidden} hidden {fold.label.text()}]"
   } else {
@@ -205,7 +262,7 @@ fn Page.add_fold(edit self, title: Str, fold: Fold) {
 
   // A short tag has three numbers, none of them above the file's size, and four other characters.
   if tag.size > @columns {
-    fail TooNarrow { enough_columns: 3 * "{@file_size}".size + 4 }
+    fail TooNarrow { enough_columns: 3 * "{@root.size}".size + 4 }
   }
 
   start = fit(title, @columns - tag.size - 1)
@@ -213,5 +270,6 @@ fn Page.add_fold(edit self, title: Str, fold: Fold) {
   proof plain_text_fits(" {tag}")
   proof widths_add_up(start, " {tag}")
   @rows.push(if start.is_empty() { tag } else { "{start} {tag}" })
+  @entries += fold.hidden
   @has_folds = true
 }

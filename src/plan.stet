@@ -43,6 +43,10 @@ pub spec fn Section.skipped(self) -> [Sibling] { @ranking.siblings[..@start] }
 pub spec fn Section.shown(self) -> [Sibling] { @ranking.siblings[@start..@end] }
 pub spec fn Section.folded(self) -> [Sibling] { @ranking.siblings[@end..] }
 
+pub spec fn Section.size_at(self, rank: Int) -> Int {
+  @ranking.siblings.get(rank)?.place.entry.size else 0
+}
+
 // Each child of the container is shown, is in the fold, or was skipped by the label, and just once.
 pub proof fn no_child_is_lost_or_repeated(section: Section, index: Int) {
   require 0 <= index < section.ranking.parent.entry.children.size
@@ -69,6 +73,7 @@ pub fn Section.has_fold(self) -> Bool {
 // Returns the ranks of the siblings that are shown, in the file's order.
 pub fn Section.shown_ranks(self) -> List<Int> {
   claim is_permutation(result, range_list(@start, @end))
+  claim result.sum(rank => @size_at(rank)) == @shown().sum(sibling => sibling.place.entry.size)
   claim every at in 1..result.size {
     @ranking.siblings[result[at - 1]].place.index <= @ranking.siblings[result[at]].place.index
   }
@@ -137,9 +142,18 @@ pub spec fn Section.rows(self) -> Int { @end - @start + Int(@end < @ranking.sibl
 
 pub spec fn Plan.rows(self) -> Int { @sections.values().sum(section => section.rows()) }
 
+// Its sections are all this file's, and none of them skips a sibling.
+pub spec fn Plan.has_only_whole_sections(self, root: Entry) -> Bool {
+  every _, section in @sections { section.ranking.is_of(root) and section.start == 0 }
+}
+
 // A section leaves the plan when it's drawn, so its rows can't be spent twice.
 pub fn Plan.take_section(edit self, place: Place) -> Section? {
   claim @rows() == (old self).rows() - (result?.rows() else 0)
+  claim identical(result, (old @sections).get(place.number))
+  claim every number, section in @sections {
+    number != place.number and identical((old @sections).get(number), section)
+  }
 
   @sections.swap_remove(place.number)
 }

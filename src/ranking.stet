@@ -64,6 +64,11 @@ pub spec fn has_unique_shapes_first(siblings: [Sibling]) -> Bool {
   }
 }
 
+// Counts the entries of the siblings from this rank on.
+pub spec fn Ranking.entries_from(self, rank: Int) -> Int {
+  @siblings[rank.clamp(0, @siblings.size)..].sum(sibling => sibling.place.entry.size)
+}
+
 // This is the ranking that any run makes for its container in this file.
 pub spec fn Ranking.is_of(self, root: Entry) -> Bool {
   @parent.is_in(root) and identical(self, rank(@parent, Shapes(root)))
