@@ -36,6 +36,16 @@ fn terminal_size() -> Dimensions {
 }
 
 fn run(options: Options) {
+  // The overview is drawn at the size that was asked for, and it's all that's printed.
+  claim before overview.draw(_, _, size) {
+    size.rows == (options.rows else size.rows)
+      and size.columns == (options.columns else size.columns)
+  }
+
+  claim if succeeds {
+    any overview.draw(_, _, _) returned page { io.printed() == page.text() }
+  }
+
   label = Label.parse(options.open)
     else fail Failure { exit_code: 2, message: "--open needs a label, such as @12 or @12+3" }
 

@@ -170,4 +170,10 @@ pub fn Screen.add(edit self, take line: Text) {
   @lines.push(line)
 }
 
-pub fn Screen.text(self) -> Text { @lines.map(line => "{line}\n").join("") }
+pub fn Screen.text(self) -> Text {
+  claim result == @lines.flat_map(line => line.bytes + ['\n'])
+
+  var text = ""
+  for line in @lines { text.add("{line}\n") }
+  text
+}
