@@ -55,11 +55,7 @@ pub fn Place.children(self) -> List<Place> {
 
   var places = List<Place>(), number = @number + 1
   for index, entry in @entry.children {
-    invariant places.sum(place => place.entry.size)
-      == @entry.children[..index].sum(child => child.size)
     invariant number == @number + 1 + @entry.children[..index].sum(child => child.size)
-    invariant places.size == index
-    invariant every at, child in places { child.index == at and @has_child(child) }
 
     places.push(Place { entry, number, index })
     number += entry.size
@@ -108,10 +104,6 @@ pub fn path_to(root: Entry, number: Int) -> List<Place>? {
   var place = Place.root(root), path = List<Place>()
   path.push(place)
   while place.number != number {
-    invariant place.is_in(root)
-    invariant path.size > 0
-      and identical(path[0].entry, root)
-      and identical(path[path.size - 1], place)
     invariant if 0 <= number < root.size { 0 <= number - place.number < place.entry.size }
 
     children = place.children()

@@ -23,7 +23,6 @@ pub fn wrap(text: Str, label: Label, limits: Dimensions) -> List<Text>? {
   while not rest.is_empty() {
     invariant rows.size < limits.rows or (rows.size == limits.rows and rest.is_empty())
     invariant is_printable(rest) and rest.char_count() <= characters
-    invariant every row in rows { fits(row, limits.columns) }
 
     is_cut = rows.size == limits.rows - 1 and width(rest) > limits.columns
     row = first_columns(
@@ -39,7 +38,6 @@ pub fn wrap(text: Str, label: Label, limits: Dimensions) -> List<Text>? {
       }
 
       proof screen.plain_text_fits(next_tag)
-      proof screen.widths_add_up(row, next_tag)
       rows.push(row + next_tag)
       break
     }

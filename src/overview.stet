@@ -5,8 +5,8 @@ import ./long_values
 import ./notes
 import ./plan { Plan, Section }
 import ./screen {
-  Dimensions, Extent, Screen, TooNarrow, ellipsis, fit, fit_end, fits, is_plain, plain_text_fits,
-  widths_add_up, printable, width,
+  Dimensions, Extent, Screen, TooNarrow, ellipsis, fit, fit_end, fits, plain_text_fits, printable,
+  width, widths_add_up,
 }
 import ./summaries
 import ./wording
@@ -45,12 +45,7 @@ pub fn draw(root: Entry, label: Label, limits: Dimensions) -> Screen {
   }
 
   var screen = Screen(limits)
-  for at, row in take rows {
-    invariant screen.limits == limits and screen.lines.size == at
-
-    screen.add(row)
-  }
-
+  for row in take rows { screen.add(row) }
   screen
 }
 
@@ -162,8 +157,6 @@ fn Page.add_note(edit self, remarks: [Text]) {
   if not remarks.is_empty() and room >= min_note_columns {
     note = fit(remarks.join("; "), room)
     proof plain_text_fits(" # ")
-    proof widths_add_up(" # ", note)
-    proof widths_add_up(row, " # {note}")
     row.add(" # {note}")
   }
 }
@@ -184,7 +177,6 @@ fn Page.add_section(edit self, edit layout: Plan, section: Section) {
   ranks = section.shown_ranks()
   for done, rank in ranks {
     invariant layout.has_only_whole_sections(@root)
-    invariant @columns == old @columns and identical(@root, old @root)
     invariant @rows.size + layout.rows() == old @rows.size + (old layout).rows() + done
     invariant @entries == old @entries + ranks[..done].sum(each => section.size_at(each))
 
@@ -239,7 +231,6 @@ fn Page.add_value(edit self, text: Str, label: Label) {
   if width(printable(text)) <= @columns or 2 * tag.size > @columns { return @add_text(text) }
   start = fit(text, @columns - tag.size)
   proof plain_text_fits(tag)
-  proof widths_add_up(start, tag)
   @rows.push(start + tag)
 }
 

@@ -79,6 +79,7 @@ pub proof fn a_number_has_one_ranking(root: Entry, a: Ranking, b: Ranking) {
   require a.is_of(root), b.is_of(root), a.parent.number == b.parent.number
   claim identical(a, b)
 
+  // A ranking depends only on the file and its container, and a number names just one container.
   entries.numbers_are_unique(root, a.parent, b.parent)
 }
 

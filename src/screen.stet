@@ -54,8 +54,6 @@ pub proof fn plain_text_fits(text: [u8]) {
 pub proof fn widths_add_up(a: [u8], b: [u8]) {
   require is_printable(a), is_printable(b)
   claim is_printable(a + b) and columns_of(a + b) == columns_of(a) + columns_of(b)
-
-  utf8_chars_join(a, b)
 }
 
 // Returns the most columns that the text can take, if it's printable.
@@ -124,7 +122,6 @@ pub fn fit(text: Str, columns: Int) -> Text {
   start = first_columns(safe, columns - ellipsis.size)
   dots = ellipsis.first_bytes(max(columns, 0))
   proof plain_text_fits(dots)
-  proof widths_add_up(start, dots)
   start + dots
 }
 
@@ -145,7 +142,8 @@ pub data Dimensions { rows: Extent, columns: Extent }
 // A fold's count and label are never cut, so a screen can be too narrow for them.
 pub data TooNarrow { enough_columns: Int }
 
-// All of the overview goes through a Screen.
+// All of the overview goes through a Screen. Its callers have to prove that each row fits, and
+// `add` checks again in case the program was built without its proofs.
 pub type Screen { pub readonly limits: Dimensions, pub readonly lines: List<Text> }
   claim @lines.size <= @limits.rows
   claim every line in @lines { fits(line, @limits.columns) }
@@ -153,9 +151,11 @@ pub type Screen { pub readonly limits: Dimensions, pub readonly lines: List<Text
 fn is_showable(line: Str, columns: Int) -> Bool {
   claim result == fits(line, columns)
 
-  characters = line.char_list()
-  prove every at, c in characters { char_for(utf8_chars(line)[at]) == c }
-  width(line) <= columns and characters.all(is_safe)
+  for c in line.chars {
+    if not is_safe(c) { return false }
+  }
+
+  width(line) <= columns
 }
 
 pub fn Screen.new(limits: Dimensions) -> Screen { Screen { limits, lines: [] } }

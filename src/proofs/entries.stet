@@ -7,12 +7,6 @@ pub proof fn child_is_in(root: Entry, parent: Place, child: Place) {
 
   siblings = parent.entry.children
   starts_the_order(siblings, child.index + 1)
-  prove identical(
-    in_file_order(siblings[..child.index + 1]),
-    in_file_order(siblings[..child.index])
-      + [(child.entry, child.index)]
-      + in_file_order(child.entry.children),
-  )
 }
 
 proof fn starts_the_order(siblings: [Entry], count: Int) {
