@@ -20,6 +20,9 @@ const min_columns_for_words = 60
 // A note that would be cut to less than this is left out.
 const min_note_columns = 8
 
+// The count and the label of any fold fit in this many.
+const ample_columns = 80
+
 const indent_columns = 2
 const hint = " (to see a fold: --open @LABEL)"
 
@@ -30,9 +33,9 @@ pub data UnknownLabel {}
 pub fn draw(root: Entry, label: Label, limits: Dimensions) -> Screen {
   claim if succeeds { result.limits == limits }
 
-  // A fold's label is never refused as unknown, and 80 columns are always enough to open it.
+  // A fold's label is never refused as unknown, and a wide screen can always open it.
   claim if label.is_in(root) { never (fails UnknownLabel) }
-  claim if label.is_in(root) and limits.columns >= 80 { succeeds }
+  claim if label.is_in(root) and limits.columns >= ample_columns { succeeds }
 
   path = entries.path_to(root, label.number) else fail UnknownLabel {}
   top = path[path.size - 1]
@@ -58,7 +61,7 @@ fn container_page(path: [Place], label: Label, limits: Dimensions) -> Page {
   }
 
   claim if label.is_in(path[0].entry) { never (fails UnknownLabel) }
-  claim if limits.columns >= 80 { never (fails TooNarrow) }
+  claim if limits.columns >= ample_columns { never (fails TooNarrow) }
 
   // What's shown and what's hidden add up to the container, or to what the opened fold said it hid.
   claim if succeeds and label.skipped == 0 { result.entries == path[path.size - 1].entry.size - 1 }
@@ -150,6 +153,8 @@ fn Page.add_text(edit self, text: Str) { @rows.push(fit(text, @columns)) }
 // Adds a note to the last row, in the columns that it has left.
 fn Page.add_note(edit self, remarks: [Text]) {
   claim @rows.size == old @rows.size
+
+  // It never cuts a count or a label.
   claim every at, row in old @rows { @rows[at].starts_with(row) }
 
   edit row = @rows[@rows.size - 1]
@@ -165,7 +170,7 @@ fn Page.add_section(edit self, edit layout: Plan, section: Section) {
   proved require section.ranking.is_of(@root) and layout.has_only_whole_sections(@root)
   claim layout.has_only_whole_sections(@root)
   claim @columns == old @columns and identical(@root, old @root)
-  claim if @columns >= 80 { succeeds }
+  claim if @columns >= ample_columns { succeeds }
   claim if succeeds {
     @rows.size + layout.rows() == old @rows.size + (old layout).rows() + section.rows()
   }
@@ -190,20 +195,34 @@ fn Page.add_section(edit self, edit layout: Plan, section: Section) {
     }
   }
 
-  if section.has_fold() {
-    title = "{indent(section)}{ellipsis} {summaries.title(section.ranking, section.end)}"
-    @add_fold(title, Fold.after(section.ranking, section.end))
-    @add_note(summaries.remarks(section.ranking, section.end))
+  if section.has_fold() { @add_folded_siblings(section) }
+}
+
+fn Page.add_folded_siblings(edit self, section: Section) {
+  proved require section.ranking.is_of(@root)
+
+  // The label starts at the first sibling that isn't shown.
+  claim before Page.add_fold(_, _, fold) {
+    fold.label.number == section.ranking.parent.number and fold.label.skipped == section.end
   }
+
+  title = "{indent(section)}{ellipsis} {summaries.title(section.ranking, section.end)}"
+  @add_fold(title, Fold.after(section.ranking, section.end))
+  @add_note(summaries.remarks(section.ranking, section.end))
 }
 
 fn Page.add_sibling(edit self, section: Section, rank: Int, is_open: Bool) {
   proved require section.start <= rank < section.end
   proved require section.ranking.siblings[rank].place.is_in(@root)
-  claim if @columns >= 80 { succeeds }
+  claim if @columns >= ample_columns { succeeds }
   claim if succeeds { @rows.size == old @rows.size + 1 }
   claim if succeeds {
     @entries == old @entries + if is_open { 1 } else { section.size_at(rank) }
+  }
+
+  // A closed container's label is its own, and not that of another with as many entries.
+  claim before Page.add_fold(_, _, fold) {
+    fold.label.number == section.ranking.siblings[rank].place.number and fold.label.skipped == 0
   }
 
   place = section.ranking.siblings[rank].place
@@ -237,7 +256,7 @@ fn Page.add_value(edit self, text: Str, label: Label) {
 // The title is cut to make room for the count and the label.
 fn Page.add_fold(edit self, title: Str, fold: Fold) {
   proved require fold.is_true_of(@root)
-  claim if @columns >= 80 { succeeds }
+  claim if @columns >= ample_columns { succeeds }
   claim if succeeds { @entries == old @entries + fold.hidden }
   claim if succeeds {
     @rows.last() is some(row)
