@@ -50,17 +50,36 @@ part, so take labels from a new overview.
 
 ## What's proved, and what isn't
 
-**Proved**
-- In the order in which siblings get rows, no shape comes twice before a sibling with a unique shape.
-  Sorting them into that order loses and repeats none. Which siblings have the same shape, and that
-  rows are given out in that order, are only tested.
-- A fold's count is exactly the number of entries inside a closed container, or in the siblings after
-  a given point in that order. That the right fold is printed, with that count, is only tested.
+**Proved,** for any entries that were read, any label and any screen size:
+- **It fits.** The layout never makes more rows than `--rows`, a row wider than `--columns` or a row
+  with a control code, and a run that succeeds prints just those rows. A row's width is the sum of
+  its characters' widths. Those come from Unicode's tables, with ambiguous ones taken as one column,
+  and are only tested. So is reading the terminal's size.
+- **No sibling is lost or repeated.** In each opened container, at any depth, every child gets a row,
+  is in the fold, or was skipped by the label that you opened, and is just one of those.
+- **Unique shapes come first.** If that fold hides a sibling with a unique shape, then no shape comes
+  twice among those that get a row and those that were skipped. Which siblings have the same shape
+  is only tested.
+- **Counts are exact.** Each fold is drawn with its whole count and label. The count is the number of
+  entries that it hides, and what a screen shows and hides adds up to the whole file, or to the count
+  of the fold that you opened. An entry that's shown whole on one row counts with all that's in it.
+  That a row's words really spell out its entry is only tested.
+- **A fold's label opens what it hid.** It's read back as it was printed, and in the same file it
+  names the same siblings at any screen size. It's never refused as unknown, nor as too narrow with
+  80 columns or more. That `--open` and the file are handed to the layout is only tested.
 
-**Checked on every run,** before anything is printed: the overview has no more rows than it was
-given, no row is too wide, and none has a control code. Widths come from Unicode's tables, with
-characters of ambiguous width taken as one column.
+The proofs are about runs that end without a crash. `Screen.add` still checks the rows and columns
+on every run, for builds that skip the proofs, and those checks are proved never to fail. Other
+crashes, such as a failed lookup in the ranking or the notes, are only tested, and so is speed.
 
-**Only tested:** reading both formats, the notes, the choice of unusual values, and that following the
-labels reaches every entry exactly once. src/rules.tests checks the printed overview of generated
-files, and test/large.py runs files of up to 1.3 million lines.
+**Only tested,** mostly on generated files:
+
+| What | Where |
+|-|-|
+| Both formats are read back as they were written | src/block_syntax.tests, src/model.tests |
+| Each row's words, the shapes, and the numbers in "N more", "1 of N alike" and the heading | src/walkthrough.tests, from 2 rows and 40 columns up |
+| Following the labels comes to an end, and reaches every entry once | src/walkthrough.tests, src/rules.tests |
+| `[cut @N]` labels lead to all of a long value | src/cut_values.tests |
+| A screen that's too narrow is told a width that's enough | src/rules.tests, src/cut_values.tests |
+| The notes, the choice of unusual values, and how rows are shared among containers | examples in each module's tests |
+| Files of up to 1.3 million lines, and a real terminal | test/large.py |
