@@ -104,6 +104,7 @@ pub fn path_to(root: Entry, number: Int) -> List<Place>? {
   var place = Place.root(root), path = List<Place>()
   path.push(place)
   while place.number != number {
+    // If the file has this number at all, it's inside `place`.
     invariant if 0 <= number < root.size { 0 <= number - place.number < place.entry.size }
 
     children = place.children()
