@@ -34,6 +34,23 @@ test "HCL" {
   expect read("t = <<-END\n  } \"\n  END\nu = 1") == "t<<<-END\n  } \"\n  END> u<1>"
 }
 
+test "an HCL expression is one value, whatever punctuation it has" {
+  expression = each(
+    `"${join(",", names)}"`,
+    `"${replace(name, "}", "")}"`,
+    `on ? { a = 1 } : {}`,
+    `[for k, v in m : v]`,
+    `{ for k, v in m : k => v }`,
+    `[1, 2][0]`,
+  )
+
+  expect read("a = [{expression}]\nb = {expression}") == "a<>list(<{expression}>) b<{expression}>"
+}
+
+test "a comment inside a call doesn't end it" {
+  expect read("p = f(\n  a, # 1) first\n  b\n)\nq = 2") == "p<f(\n  a, \n  b\n)> q<2>"
+}
+
 test "an IPv6 address with a port is one value, and not a list" {
   expect read("a = [::]:80\nb = [[::1]:80, 2]") == "a<[::]:80> b<>list(<[::1]:80> <2>)"
 }
