@@ -43,5 +43,7 @@
 - In blocks, `//` or `/*` begins a comment at the start of a line or an entry. After a word on the
   same line it needs a space or a `*` next, since paths such as `/*.conf` begin so too.
 - In blocks, `name = [` opens a list, unless it's an address with a port, such as `[::1]:80`.
+- In blocks, an HCL expression is one value, even if it has lists or objects in it: a call, a
+  conditional, a `for`, an index or a string with `${…}`.
 - Comments aren't entries, and aren't shown. Bytes that aren't UTF-8 are shown as U+FFFD.
 - A file that's nested more than 10,000 levels deep is refused.

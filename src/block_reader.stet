@@ -5,7 +5,7 @@
 //     name = words…        a statement, and `= { … }` is a block
 //     name = [a, b]        a list
 import scan { Scanner }
-import ./block_words { Context, indentation, read_words, skip_gap, skip_quoted }
+import ./block_words { Context, indentation, read_word, read_words, skip_gap, skip_quoted }
 import ./entries { Entry, max_nesting }
 
 const name_bytes = ascii_set_where(c => c.is_letter() or c.is_digit() or "_-.".has(c))
@@ -51,16 +51,8 @@ fn read_entry(edit input: Scanner, surrounding: Context, depth: Int) -> Entry {
   start = input.offset()
   assigned = if surrounding is :item { none } else { read_assigned_name(edit input) }
   is_value = assigned is not none or surrounding is :item
-  if is_value and not starts_with_address(input) and input.eat("[") {
-    return Entry(:list, assigned else "", children: read_children(edit input, :list, depth + 1))
-  }
-
-  if is_value and input.eat("\{") {
-    return Entry(
-      :block,
-      assigned else "",
-      children: read_children(edit input, :value_block, depth + 1),
-    )
+  if is_value and read_container(edit input, assigned else "", depth) is some(container) {
+    return container
   }
 
   context = if assigned is not none and surrounding is :directive {
@@ -70,6 +62,10 @@ fn read_entry(edit input: Scanner, surrounding: Context, depth: Int) -> Entry {
   }
 
   var words = List<Text>()
+  if is_value and input.peek_byte() == '{' {
+    words.push(read_word(edit input, context, is_operand: true))
+  }
+
   read_words(edit input, context, edit words)
   if not context.ends_at_comma and input.peek_byte() == '\n' {
     read_continuation(edit input, context, indentation(input.text, start), edit words)
@@ -82,6 +78,30 @@ fn read_entry(edit input: Scanner, surrounding: Context, depth: Int) -> Entry {
   // In nginx's `location = /health {`, the sign is one of the words.
   if assigned is not none { words.insert(0, "=") }
   Entry(:block, name, words.join(" "), read_children(edit input, :block, depth + 1))
+}
+
+// Reads a value that's a list or a block, and doesn't move if it's anything else.
+fn read_container(edit input: Scanner, name: Str, depth: Int) -> Entry? {
+  var ahead = input
+  is_list = not starts_with_address(ahead) and ahead.eat("[")
+  if not (is_list or ahead.eat("\{")) or starts_with_for(ahead) { return none }
+  children = read_children(edit ahead, if is_list { :list } else { :value_block }, depth + 1)
+  if starts_with_operator(ahead) { return none }
+  input = ahead
+  Entry(if is_list { :list } else { :block }, name, children: children)
+}
+
+// HCL's `[for k, v in m : v]` is one expression.
+fn starts_with_for(input: Scanner) -> Bool {
+  var ahead = input
+  skip_gap(edit ahead)
+  if not ahead.eat("for ") or ahead.eat_while(name_bytes).is_empty() { return false }
+  ahead.eat(",") or ahead.eat(" in ")
+}
+
+// These make an expression of the brackets before them, as in `[1, 2][i]`.
+fn starts_with_operator(input: Scanner) -> Bool {
+  ["[", ".", " ==", " !="].any(operator => input.rest.starts_with(operator))
 }
 
 // The brackets of `[::1]:80` aren't a list's.

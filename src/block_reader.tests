@@ -51,6 +51,12 @@ test "a comment inside a call doesn't end it" {
   expect read("p = f(\n  a, # 1) first\n  b\n)\nq = 2") == "p<f(\n  a, \n  b\n)> q<2>"
 }
 
+test "what only looks like part of an expression is read plainly" {
+  expect read(`b { a = "x${y"` + "\n}\nc = \"d\"") == `b<>block(a<"x${y">) c<"d">`
+  expect read("a = url(//b/#c)\nd = \{ for = 1, e : \{ f } }")
+    == "a<url(//b/#c)> d<>block(for<1> e<:>block(f<>))"
+}
+
 test "an IPv6 address with a port is one value, and not a list" {
   expect read("a = [::]:80\nb = [[::1]:80, 2]") == "a<[::]:80> b<>list(<[::1]:80> <2>)"
 }

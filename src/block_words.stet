@@ -6,6 +6,10 @@ const spaces = ascii_set(" \t\r\n")
 const word_ends = ascii_set(" \t\r\n;\{}")
 const marker_bytes = ascii_set_where(c => c.is_letter() or c.is_digit() or c == '_')
 
+// Braces that go deeper than this inside a string were left open, so the search for their end
+// stops.
+const max_template_nesting = 32
+
 // What ends a word, and what holds one together, depends on where it is.
 pub table Context | has_expressions: Bool | ends_at_comma: Bool {
   directive       | false                 | false  // listen [::]:80;
@@ -39,33 +43,51 @@ fn skip_comment(edit input: Scanner, is_between_words: Bool) -> Bool {
 
 // Reads words up to the end of the line, or to punctuation that ends a statement.
 pub fn read_words(edit input: Scanner, context: Context, edit words: List<Text>) {
+  var is_conditional = false, is_operand = false
   loop {
     input.skip_while(blanks)
     if skip_comment(edit input, is_between_words: true) { continue }
-    word = read_word(edit input, context)
+    word = read_word(edit input, context, is_operand)
     if word.is_empty() { return }
+    if word == "?" { is_conditional = true }
+    is_operand =
+      context.has_expressions and (word is "?" | "==" | "!=" or (is_conditional and word == ":"))
     words.push(word)
   }
 }
 
-fn read_word(edit input: Scanner, context: Context) -> Text {
+// An operand of an expression may start with a brace, which then doesn't open a block.
+pub fn read_word(edit input: Scanner, context: Context, is_operand: Bool) -> Text {
   start = input.offset()
   if context.has_expressions and skip_here_document(edit input) { return input.text_since(start) }
-  if input.peek_byte() is some('"' | '\'') and not skip_quoted(edit input, may_span_lines: true) {
+  is_quoted = input.peek_byte() is some('"' | '\'')
+  if is_quoted and not skip_string(edit input, context, may_span_lines: true) {
     fail input.error_at(start, "this quote is never closed")
   }
 
-  var open_brackets = 0
+  is_object = is_operand and input.eat("\{")
+  var open_brackets = Int(is_object), word = "", kept_from = start
   while input.peek_byte() is some(byte) {
     if open_brackets == 0 {
       if word_ends.has(byte) or (byte == ',' and context.ends_at_comma) { break }
       if byte == ']' and context is :item { break }
+    } else {
+      kept = input.text_since(kept_from)
+      if skip_inner_comment(edit input) {
+        word.add(kept)
+        kept_from = input.offset()
+        continue
+      }
     }
 
-    if byte == '"' and skip_quoted(edit input, may_span_lines: false) { continue }
+    if byte == '"' and skip_string(edit input, context, may_span_lines: false) { continue }
     if skip_variable(edit input) { continue }
-    if context.has_expressions and byte is '(' | '[' { open_brackets += 1 }
-    if open_brackets > 0 and byte is ')' | ']' { open_brackets -= 1 }
+    if context.has_expressions and (byte is '(' | '[' or (is_object and byte == '{')) {
+      open_brackets += 1
+    } else if open_brackets > 0 and (byte is ')' | ']' or (is_object and byte == '}')) {
+      open_brackets -= 1
+    }
+
     _ = input.eat("\\")
     _ = input.next()
   }
@@ -74,7 +96,57 @@ fn read_word(edit input: Scanner, context: Context) -> Text {
     fail input.error_at(start, "a bracket in this word is never closed")
   }
 
-  input.text_since(start)
+  word + input.text_since(kept_from)
+}
+
+// Skips a comment that's inside an expression's brackets, but not the path in `url(//a/#b)`.
+fn skip_inner_comment(edit input: Scanner) -> Bool {
+  previous = input.text[input.offset() - 1]
+  (spaces.has(previous) or previous is '(' | '[' | '{' | ',')
+    and skip_comment(edit input, is_between_words: previous == '(')
+}
+
+// Formats other than HCL may leave a `${` open, and then it's a plain string.
+fn skip_string(edit input: Scanner, context: Context, may_span_lines: Bool) -> Bool {
+  (context.has_expressions and skip_template(edit input, 0))
+    or skip_quoted(edit input, may_span_lines)
+}
+
+// Skips an HCL string, whose `${…}` and `%{…}` may hold strings too. It only moves if it's closed.
+fn skip_template(edit input: Scanner, depth: Int) -> Bool {
+  var ahead = input
+  if not ahead.eat("\"") { return false }
+  while not ahead.eat("\"") {
+    if ahead.eat("$$\{") or ahead.eat("%%\{") { continue }
+    if ahead.eat("$\{") or ahead.eat("%\{") {
+      if not skip_to_closing_brace(edit ahead, depth + 1) { return false }
+    } else {
+      _ = ahead.eat("\\")
+      if ahead.next() is none | some('\n') { return false }
+    }
+  }
+
+  input = ahead
+  true
+}
+
+fn skip_to_closing_brace(edit input: Scanner, depth: Int) -> Bool {
+  if depth > max_template_nesting { return false }
+  while not input.eat("}") {
+    is_comment = skip_inner_comment(edit input) catch scan.ParseError(_) { return false }
+    if is_comment { continue }
+    was_skipped = if input.peek_byte() == '"' {
+      skip_template(edit input, depth)
+    } else if input.eat("\{") {
+      skip_to_closing_brace(edit input, depth + 1)
+    } else {
+      input.next() is not none
+    }
+
+    if not was_skipped { return false }
+  }
+
+  true
 }
 
 // Starts at a quote, and only moves if it's closed.
