@@ -71,6 +71,20 @@ test "a statement ends with its line, unless indented lines lead to a semicolon"
     == "log<main 'a' 'b' 'c'> d<4> e<5>"
 }
 
+test "uneven indentation doesn't make settings part of the next block's title" {
+  expect read("\tstate MASTER\n    priority 9\n    auth \{ x }")
+    == "state<MASTER> priority<9> auth<>block(x<>)"
+  expect read("a = <<END\nb;\nEND\n c = 2\n d \{ x }") == "a<<<END\nb;\nEND> c<2> d<>block(x<>)"
+}
+
+test "a statement that's indented by spaces runs on over lines that have tabs" {
+  expect read("    types a\n\t\tb\n\t\tc;") == "types<a b c>"
+}
+
+test "a backslash joins lines that end with CR LF" {
+  expect read("a 1 \\\r\n  2\r\nb") == "a<1 \\\r\n 2> b<>"
+}
+
 test "comments are dropped, but paths aren't taken for them" {
   expect read("#a\n//b\n/*c\n}*/ d 1; // e\nf /* g */ 2 # h") == "d<1> f<2>"
   expect read("include /*.conf; pass http://a/#b //c;") == "include</*.conf> pass<http://a/#b //c>"
