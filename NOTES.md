@@ -38,8 +38,10 @@
 - A value that's cut gets a `[cut @N]` label, unless that would take over half of the row.
 - A file is JSON if it starts with `[`, `{"` or `{}`, apart from spaces and comments. JSON may have
   comments, trailing commas and repeated names.
-- In blocks, a statement ends with a semicolon or with its line. It runs on only over lines that are
-  indented further and lead to a semicolon or a brace. `include` isn't followed.
+- In blocks, a statement ends with a semicolon or with its line. In a file that has semicolons, it
+  runs on over lines that are indented further, or by another mix of tabs and spaces, and lead to a
+  semicolon or a brace. `name = value` never takes in the next block's title. A backslash joins two
+  lines. `include` isn't followed.
 - In blocks, `//` or `/*` begins a comment at the start of a line or an entry. After a word on the
   same line it needs a space or a `*` next, since paths such as `/*.conf` begin so too.
 - In blocks, `name = [` opens a list, unless it's an address with a port, such as `[::1]:80`.

@@ -5,7 +5,9 @@
 //     name = words…        a statement, and `= { … }` is a block
 //     name = [a, b]        a list
 import scan { Scanner }
-import ./block_words { Context, indentation, read_word, read_words, skip_gap, skip_quoted }
+import ./block_words {
+  Context, margin_at, may_have_semicolons, read_word, read_words, skip_gap, skip_quoted,
+}
 import ./entries { Entry, max_nesting }
 
 const name_bytes = ascii_set_where(c => c.is_letter() or c.is_digit() or "_-.".has(c))
@@ -20,14 +22,20 @@ table Container | closer: Str | context: Context {
   list          | "]"         | :item
 }
 
+// What an entry's reader has to know about the rest of the file.
+data Scope { depth: Int, has_semicolons: Bool }
+
+fn Scope.inner(self) -> Scope { Scope { ..self, depth: @depth + 1 } }
+
 pub fn parse(text: Str) -> Entry {
   var input = scan.new(text)
-  Entry(:block, "", children: read_children(edit input, :file, 1))
+  scope = Scope { depth: 1, has_semicolons: may_have_semicolons(text) }
+  Entry(:block, "", children: read_children(edit input, :file, scope))
 }
 
 // Starts just after the container's opening bracket.
-fn read_children(edit input: Scanner, container: Container, depth: Int) -> List<Entry> {
-  if depth > max_nesting {
+fn read_children(edit input: Scanner, container: Container, scope: Scope) -> List<Entry> {
+  if scope.depth > max_nesting {
     fail input.error("this is nested more than {max_nesting} levels deep")
   }
 
@@ -43,15 +51,15 @@ fn read_children(edit input: Scanner, container: Container, depth: Int) -> List<
     if container is not :file and input.eat(container.closer) { return children }
     if input.peek_byte() == '}' { fail input.error("this } closes nothing") }
     if input.eat(";") or (container.context.ends_at_comma and input.eat(",")) { continue }
-    children.push(read_entry(edit input, container.context, depth))
+    children.push(read_entry(edit input, container.context, scope))
   }
 }
 
-fn read_entry(edit input: Scanner, surrounding: Context, depth: Int) -> Entry {
+fn read_entry(edit input: Scanner, surrounding: Context, scope: Scope) -> Entry {
   start = input.offset()
   assigned = if surrounding is :item { none } else { read_assigned_name(edit input) }
   is_value = assigned is not none or surrounding is :item
-  if is_value and read_container(edit input, assigned else "", depth) is some(container) {
+  if is_value and read_container(edit input, assigned else "", scope) is some(container) {
     return container
   }
 
@@ -68,7 +76,7 @@ fn read_entry(edit input: Scanner, surrounding: Context, depth: Int) -> Entry {
 
   read_words(edit input, context, edit words)
   if not context.ends_at_comma and input.peek_byte() == '\n' {
-    read_continuation(edit input, context, indentation(input.text, start), edit words)
+    read_continuation(edit input, context, scope, start, edit words)
   }
 
   is_block = input.eat("\{")
@@ -77,15 +85,15 @@ fn read_entry(edit input: Scanner, surrounding: Context, depth: Int) -> Entry {
 
   // In nginx's `location = /health {`, the sign is one of the words.
   if assigned is not none { words.insert(0, "=") }
-  Entry(:block, name, words.join(" "), read_children(edit input, :block, depth + 1))
+  Entry(:block, name, words.join(" "), read_children(edit input, :block, scope.inner()))
 }
 
 // Reads a value that's a list or a block, and doesn't move if it's anything else.
-fn read_container(edit input: Scanner, name: Str, depth: Int) -> Entry? {
+fn read_container(edit input: Scanner, name: Str, scope: Scope) -> Entry? {
   var ahead = input
   is_list = not starts_with_address(ahead) and ahead.eat("[")
   if not (is_list or ahead.eat("\{")) or starts_with_for(ahead) { return none }
-  children = read_children(edit ahead, if is_list { :list } else { :value_block }, depth + 1)
+  children = read_children(edit ahead, if is_list { :list } else { :value_block }, scope.inner())
   if starts_with_operator(ahead) { return none }
   input = ahead
   Entry(if is_list { :list } else { :block }, name, children: children)
@@ -130,17 +138,29 @@ fn read_assigned_name(edit input: Scanner) -> Text? {
 }
 
 // Some formats end a statement with its line, and others let it run on to a semicolon. So the next
-// lines only belong to it if they're indented further, and lead to a semicolon or a brace.
-fn read_continuation(edit input: Scanner, context: Context, indent: Int, edit words: List<Text>) {
+// lines only belong to it if the file has semicolons, they're indented further, and they lead to a
+// semicolon or a brace.
+fn read_continuation(
+  edit input: Scanner,
+  context: Context,
+  scope: Scope,
+  start: Size,
+  edit words: List<Text>,
+) {
+  margin = margin_at(input.text, start)
   var ahead = input, more = List<Text>()
   while ahead.peek_byte() == '\n' {
     skip_gap(edit ahead)
-    if indentation(ahead.text, ahead.offset()) > indent {
+
+    // A tab may have any width, so another mix of tabs and spaces counts as further.
+    if scope.has_semicolons and not margin.starts_with(margin_at(ahead.text, ahead.offset())) {
       read_words(edit ahead, context, edit more)
     }
   }
 
-  if ahead.peek_byte() is some(';' | '{') {
+  // After `name = value`, words that lead to a brace are the title of the next block.
+  is_next_title = context is :assignment and not words.is_empty() and not more.is_empty()
+  if ahead.peek_byte() == ';' or (ahead.peek_byte() == '{' and not is_next_title) {
     input = ahead
     words.append(more)
   }

@@ -88,6 +88,7 @@ pub fn read_word(edit input: Scanner, context: Context, is_operand: Bool) -> Tex
       open_brackets -= 1
     }
 
+    if input.eat("\\\r\n") { continue }
     _ = input.eat("\\")
     _ = input.next()
   }
@@ -194,8 +195,26 @@ fn skip_here_document(edit input: Scanner) -> Bool {
   fail input.error("this text never reaches its {marker}")
 }
 
-// Returns how far the line that has this offset is indented.
-pub fn indentation(text: Str, offset: Size) -> Int {
+// Returns the indentation of the line that has this offset.
+pub fn margin_at(text: Str, offset: Size) -> Str {
   start = (text.bytes[..offset].find_last('\n') else -1) + 1
-  text.bytes.skip(start, blanks) - start
+  text[start..text.bytes.skip(start, blanks)]
+}
+
+// Returns false if there's surely no semicolon outside quotes and comments.
+pub fn may_have_semicolons(text: Str) -> Bool {
+  var input = scan.new(text)
+  while not input.is_at_end() {
+    var words = List<Text>()
+    {
+      skip_gap(edit input)
+      read_words(edit input, :directive, edit words)
+    } catch scan.ParseError(_) {
+      return true
+    }
+
+    if input.next() == ';' { return true }
+  }
+
+  false
 }
