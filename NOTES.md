@@ -36,8 +36,9 @@
 - A fold's count and label are never cut. If the columns can't hold them, nothing is printed, and the
   error says how many are enough.
 - A value that's cut gets a `[cut @N]` label, unless that would take over half of the row.
-- A file is JSON if it starts with `[`, `{"` or `{}`, apart from spaces and comments. JSON may have
-  comments, trailing commas and repeated names.
+- A file is JSON if it starts with `[`, `{"` or `{}`, apart from spaces and comments, but not if it
+  starts with a `[section]`. JSON may have `#`, `//` and `/*` comments, trailing commas and repeated
+  names.
 - In blocks, a statement ends with a semicolon or with its line. In a file that has semicolons, it
   runs on over lines that are indented further, or by another mix of tabs and spaces, and lead to a
   semicolon or a brace. `name = value` never takes in the next block's title. A backslash joins two

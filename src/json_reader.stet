@@ -1,13 +1,16 @@
 // Reads JSON into entries.
 import json
 import scan
+import ./block_words { skip_quoted }
 import ./entries { Entry, max_nesting }
 
 const bare_name_bytes = ascii_set_where(c => c.is_letter() or c.is_digit() or "_-./$".has(c))
+const openers = ascii_set("#/\"")
 
 // Settings files often have comments and trailing commas. A repeated name is something that the
 // administrator would want to see, so it's kept.
-pub fn parse(text: Str) -> Entry {
+pub fn parse(file: Str) -> Entry {
+  text = without_hash_comments(file)
   options = json.Options { max_depth: max_nesting, allow_duplicates: true, allow_comments: true }
   document = json.parse_with(text, options) catch e {
     // The library's reason for a syntax error only repeats the position. A limit has no position.
@@ -21,6 +24,25 @@ pub fn parse(text: Str) -> Entry {
   }
 
   to_entry("", document.root())
+}
+
+// The library only knows `//` and `/*`. Everything else keeps its line and column.
+fn without_hash_comments(text: Str) -> Text {
+  var input = scan.new(text), kept = "", kept_from = 0
+  loop {
+    _ = input.eat_until_one_of(openers)
+    if input.is_at_end() { return kept + input.text_since(kept_from) }
+    if input.peek_byte() == '#' {
+      kept.add(input.text_since(kept_from))
+      _ = input.eat_until('\n')
+      kept_from = input.offset()
+    } else if input.eat("/*") {
+      _ = input.eat_until_text("*/")
+      _ = input.eat("*/")
+    } else if input.eat("/") or not skip_quoted(edit input, may_span_lines: false) {
+      _ = input.eat_until('\n')  // This is a `//` comment, or a mistake for the library to report.
+    }
+  }
 }
 
 fn to_entry(take name: Text, node: json.Node) -> Entry {

@@ -62,6 +62,8 @@ test "blocks are read too, and --format overrides the guess" with scenarios {
       == CommandResult { stdout: "4 entries\na 1\nb c \{d 2; e}\n" }
     expect run_command("--format blocks", input: "[a]")
       == CommandResult { stdout: "1 entry\n[a]\n" }
+    expect run_command("--format blocks", input: "[1]")
+      == CommandResult { stdout: "1 entry\n[1]\n" }
     expect run_command("--format json", input: "a 1;").exit_code == 1
   })
 }

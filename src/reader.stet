@@ -1,8 +1,11 @@
 // Reads a file in either format.
 import scan
 import ./block_reader
+import ./block_words { skip_gap }
 import ./entries { Entry }
 import ./json_reader
+
+const section_bytes = ascii_set_where(c => c.is_letter() or "_-".has(c))
 
 pub type Format = json | blocks
 
@@ -19,12 +22,28 @@ pub fn parse(bytes: [u8], format: Format?) -> Entry {
 
 // This only looks at the start, so that damaged JSON is reported, and isn't read as blocks.
 fn guess_format(text: Str) -> Format {
-  var input = scan.new(text, scan.Comments { line: "//", open: "/*", close: "*/" })
-  is_object = input.eat_token("\{") and input.skip_to_token() is some('"' | '}')
-  if is_object or input.eat_token("[") { :json } else { :blocks }
+  var input = scan.new(text)
+  skip_gap(edit input)
+  if input.eat("[") {
+    return if is_section_name(input) { :blocks } else { :json }
+  }
+
+  if not input.eat("\{") { return :blocks }
+  skip_gap(edit input)
+  if input.peek_byte() is some('"' | '}') { :json } else { :blocks }
 }
 
-expect guess_format(each("[1]", " \{}", "// note\n\{\n  \"a\": oops")) == :json
-expect guess_format(each("", "a \{}", "\{ email a@b }", "# note\na;")) == :blocks
+// A file such as krb5.conf starts with `[libdefaults]`.
+fn is_section_name(input: scan.Scanner) -> Bool {
+  var ahead = input
+  name = ahead.eat_while(section_bytes)
+  name is not "" | "true" | "false" | "null" and ahead.eat("]")
+}
+
+expect guess_format(each("[1]", "[true]", "[oops,", " \{}", "// note\n\{\n  \"a\": oops")) == :json
+
+expect guess_format(each("", "a \{}", "\{ email a@b }", "# note\na;", "# note\n[realms]"))
+  == :blocks
+
 expect parse("\u{feff}[1, 2]", none).kind == :list
 expect parse(concat(["a # caf", [0xe9]]), none).size == 2
