@@ -53,3 +53,13 @@ test "a long path loses its start, so that the value can still be seen" {
   name = "x".repeat(40) + "_end"
   expect note("h \{ {name} 1 }; h \{ {name} 2 }", 1) == "...{"x".repeat(25)}_end=2"
 }
+
+test "a long value is quoted from where it differs" {
+  url = "https://internal.example.com/services/api"
+  text = "h \{ to {url}/prod }; ".repeat(2) + "h \{ to {url}/test }"
+  expect note(text, 2) == "to=...ces/api/test (unusual)"
+}
+
+test "a list that only lacks one kind of item isn't said to have no items" {
+  expect note(`[{"a": [1, "x"]}, {"a": [1, "x"]}, {"a": [1]}]`, 2) == "-a[] (string)"
+}

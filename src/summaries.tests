@@ -31,3 +31,19 @@ test "unlike siblings are named" {
 test "a list that's the same in every sibling isn't mentioned" {
   expect summary(`[{"a": [1, 2], "b": 1}, {"a": [1, 2], "b": 2}]`, 0) == "2 more alike: b: 1, 2"
 }
+
+test "a fold's values aren't put under another sibling's name" {
+  expect summary("primary a \{}; primary b \{}; backup c \{}; backup d \{};", 2)
+    == "2 more alike: backup: c, d"
+}
+
+test "a range isn't given for numbers that are too long to compare" {
+  ids = [3, 5, 1, 9, 2].map(digit => "123456789012345678{digit}")
+  expect summary("[{ids.join(",")}]", 0) == "5 more alike: 5 different"
+}
+
+test "long values are listed from where they differ" {
+  url = "https://internal.example.com/services/api"
+  expect summary("to {url}/prod; to {url}/test;", 0)
+    == "2 more alike: to: ...ces/api/prod, ...ces/api/test"
+}
