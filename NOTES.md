@@ -28,6 +28,8 @@
   ones, and exact repeats. A shape's example is its first typical member.
 - A value is unusual if its siblings have a norm, and at most one in ten has a value so rare. In a
   group of 3 to 19, it has to be the only exception.
+- A note quotes at most 32 columns of a value, from near where it differs from the others. A range
+  of numbers is given only if its ends are certain.
 - Exact repeats stay folded unless all of them fit, or their fold is opened.
 - An entry that fits on one row is shown whole. Indentation takes at most a third of the columns, and
   what's deeper is folded.

@@ -41,7 +41,7 @@ option, label or path, and with 3 if output was lost.
 | `... 37 more alike` | The siblings that got no row. |
 | `(1 of 39 alike)` | This is the example for 39 siblings of one shape. |
 | `# …` | A note. It quotes from the entry or the fold, and doesn't change any count. |
-| `+a=1`, `-a`, `~a="1"` | Unlike the usual shape, this one has `a`, lacks it, or has another kind of value there. |
+| `+a=1`, `-a`, `~a="1"` | Unlike the usual shape, this one has `a`, lacks it, or has another kind of value there. `-a[] (string)` lacks just that kind of item. |
 | `(unusual)` | Few of the siblings have this value. |
 | `[cut @7]` | The value was too long, and `--open @7` shows all of it. |
 

@@ -2,11 +2,14 @@
 // A note is a list of remarks, the most telling first, since the end may be cut off.
 import ./entries { Entry }
 import ./ranking { Ranking, Sibling }
-import ./screen { fit, fit_end }
+import ./screen { ellipsis, fit, fit_end, printable, width }
 import ./survey { Column, Fact, Survey }
 
 // A longer value or path would leave no room for the next remark.
 const max_part_columns = 32
+
+// A value that's cut keeps this much on each side of the place where it differs from another.
+const context_columns = 8
 
 // `is_folded` says that the sibling's contents can't be seen, so its ordinary values are news too.
 pub fn on_sibling(ranking: Ranking, rank: Int, is_folded: Bool) -> List<Text> {
@@ -23,9 +26,10 @@ pub fn on_sibling(ranking: Ranking, rank: Int, is_folded: Bool) -> List<Text> {
     return if is_folded { preview(entry) } else { [] }
   }
 
+  model_texts = sorted_texts(model_facts)
   odd_facts = ranking.group(sibling).odd_facts
   for fact in odd_facts_of(facts, odd_facts) {
-    remarks.push("{describe(ranking.survey, fact)} (unusual)")
+    remarks.push("{describe(ranking.survey, fact, model_texts)} (unusual)")
   }
 
   if not is_folded { return remarks }
@@ -35,7 +39,7 @@ pub fn on_sibling(ranking: Ranking, rank: Int, is_folded: Bool) -> List<Text> {
   for fact in facts {
     is_different = columns.has(fact.column) and not usual.has(fact) and not odd_facts.has(fact)
     if is_different and fact.aspect is :value and is_inside(ranking.survey, fact) {
-      remarks.push(describe(ranking.survey, fact))
+      remarks.push(describe(ranking.survey, fact, model_texts))
     }
   }
 
@@ -67,16 +71,37 @@ fn shape_changes(survey: Survey, facts: [Fact], model_facts: [Fact]) -> List<Tex
   missing_paths = Set.of(missing.map(fact => path(survey, fact.column)))
   for fact in added {
     sign: Str = if missing_paths.has(path(survey, fact.column)) { "~" } else { "+" }
-    remarks.push(sign + describe(survey, fact))
+    remarks.push(sign + describe(survey, fact, Map()))
   }
 
   added_paths = Set.of(added.map(fact => path(survey, fact.column)))
-  for gone in missing_paths.difference(added_paths) {
-    remarks.push("-{fit_end(gone, max_part_columns)}")
+  kept = Set.of(facts.map(fact => slot(survey, fact.column)))
+  var gone = Set<(Text, Text)>()
+  for fact in missing {
+    // A list may have lost just one kind of item.
+    is_kept = kept.has(slot(survey, fact.column))
+    kind: Text = if is_kept { " ({survey.step(fact.column).kind.noun})" } else { "" }
+    gone.add((path(survey, fact.column), kind))
+  }
+
+  for (place, kind) in gone {
+    if not added_paths.has(place) { remarks.push("-{fit_end(place, max_part_columns)}{kind}") }
   }
 
   shared = columns_of(facts).intersection(columns_of(model_facts)).size - 1  // less the root's
   if remarks.size <= shared { remarks } else { none }
+}
+
+// Columns that differ only in their kind have the same slot.
+fn slot(survey: Survey, column: Column) -> (Column?, Text) {
+  (survey.step(column).parent, survey.step(column).name)
+}
+
+fn sorted_texts(facts: [Fact]) -> Map<Column, List<Text>> {
+  var texts = Map<Column, List<Text>>()
+  for fact in facts { texts.get_or_insert(fact.column, []).push(fact.text) }
+  for _, edit column in texts { column.sort() }
+  texts
 }
 
 fn columns_of(facts: [Fact]) -> Set<Column> { Set.of(facts.map(fact => fact.column)) }
@@ -116,17 +141,38 @@ pub fn short_path(survey: Survey, column: Column) -> Text {
 
 pub fn short(value: Str) -> Text { fit(value, max_part_columns) }
 
-fn describe(survey: Survey, fact: Fact) -> Text {
+// The same as `short`, but it drops a long start that the value shares with one of the others,
+// which have to be sorted.
+pub fn short_among(value: Str, others: [Text]) -> Text {
+  if width(printable(value)) <= max_part_columns { return short(value) }
+  at = others.partition_point(other => other < value)
+  neighbors = others[max(at - 1, 0)..].first_items(3).filter(other => other != value)
+  shared = value.first_bytes(neighbors.map(other => shared_bytes(value, other)).max() else 0)
+  if width(printable(shared)) + context_columns + ellipsis.size <= max_part_columns {
+    return short(value)
+  }
+
+  short(fit_end(shared, ellipsis.size + context_columns) + value[shared.size..])
+}
+
+fn shared_bytes(a: Str, b: Str) -> Size {
+  var count: Size = 0
+  while count < a.size and count < b.size and a[count] == b[count] { count += 1 }
+  count
+}
+
+fn describe(survey: Survey, fact: Fact, model_texts: Map<Column, List<Text>>) -> Text {
   place = short_path(survey, fact.column)
+  value = short_among(fact.text, model_texts.get(fact.column) else [])
   match fact.aspect {
-    :name => "name {short(fact.text)}"
-    :length => "{place} holds {fact.text}".trim_start()
-    :value => assignment(place, fact.text)
+    :name => "name {value}"
+    :length => "{place} holds {value}".trim_start()
+    :value => assignment(place, value)
   }
 }
 
 fn assignment(name: Str, value: Str) -> Text {
-  if name.is_empty() or value.is_empty() { name + short(value) } else { "{name}={short(value)}" }
+  if name.is_empty() or value.is_empty() { name + value } else { "{name}={value}" }
 }
 
 // With nothing to compare it with, an entry is described by its children.
@@ -141,6 +187,6 @@ pub fn list_entries(entries: [read Entry]) -> List<Text> {
   }
 
   by_name.map((name, alike) => {
-    if alike.size > 1 { "{name} x{alike.size}" } else { assignment(name, alike[0].value) }
+    if alike.size > 1 { "{name} x{alike.size}" } else { assignment(name, short(alike[0].value)) }
   })
 }

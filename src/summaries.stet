@@ -1,6 +1,6 @@
 // The note on a fold of siblings, which says what values they have.
-import ./notes { list_entries, short, short_path }
-import ./ranking { Ranking }
+import ./notes { list_entries, short, short_among, short_path }
+import ./ranking { Ranking, Sibling }
 
 // With more values than this, a column is summed up and not listed.
 const max_listed_values = 4
@@ -49,7 +49,7 @@ fn varying_values(ranking: Ranking, first: Size) -> List<Text> {
     is_constant = counts.all((value, count) => count == hidden.size or value.is_empty())
     if aspect is not :value or (is_constant and (counts.has("") or not is_own_value)) { continue }
     name: Text = if step.parent is none {
-      ranking.group(hidden[0]).family.name
+      shared_name(hidden)
     } else {
       short_path(ranking.survey, column)
     }
@@ -62,22 +62,29 @@ fn varying_values(ranking: Ranking, first: Size) -> List<Text> {
   found.sorted_by(((distinct_values, _)) => distinct_values).map(((_, text)) => text)
 }
 
+// Siblings of one shape may have different names, and then this is empty.
+fn shared_name(siblings: [Sibling]) -> Text {
+  name = siblings[0].place.entry.name
+  if siblings.all(sibling => sibling.place.entry.name == name) { name } else { "" }
+}
+
 // Sums up a column, given how many siblings have each value.
 fn spread(counts: Map<Text, Int>) -> Text {
   values = counts.entry_list().sorted_by(each => -each.value)
+  texts = counts.keys().sorted()
   if values.size <= max_listed_values {
-    return values.map(each => counted(each.key, each.value)).join(", ")
+    return values.map(each => counted(each.key, each.value, texts)).join(", ")
   }
 
   if 2 * values[0].value >= counts.values().sum() {
-    return "{counted(values[0].key, values[0].value)}, {values.size - 1} others"
+    return "{counted(values[0].key, values[0].value, texts)}, {values.size - 1} others"
   }
 
-  number_range(counts.keys()) else "{values.size} different"
+  number_range(texts) else "{values.size} different"
 }
 
-fn counted(value: Str, count: Int) -> Text {
-  shown: Text = if value.is_empty() { "(none)" } else { short(value) }
+fn counted(value: Str, count: Int, texts: [Text]) -> Text {
+  shown: Text = if value.is_empty() { "(none)" } else { short_among(value, texts) }
   if count == 1 { shown } else { "{shown} x{count}" }
 }
 
@@ -90,5 +97,10 @@ fn number_range(values: [Text]) -> Text? {
   }
 
   numbers.sort_by(((number, _)) => number)
-  "{short((try numbers.first()).1)} to {short((try numbers.last()).1)}"
+  (low, lowest) = try numbers.first()
+  (high, highest) = try numbers.last()
+
+  // Long numbers can round to the same float, and then either of them could be the end.
+  if numbers.count(((number, _)) => number == low or number == high) > 2 { return none }
+  "{short(lowest)} to {short(highest)}"
 }
