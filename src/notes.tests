@@ -63,3 +63,22 @@ test "a long value is quoted from where it differs" {
 test "a list that only lacks one kind of item isn't said to have no items" {
   expect note(`[{"a": [1, "x"]}, {"a": [1, "x"]}, {"a": [1]}]`, 2) == "-a[] (string)"
 }
+
+test "a value is unusual even if it's the norm for another record of the list" {
+  hosts_with = [false, false, true].map(debug => {
+    `{"env": [{"name": "TLS", "on": true}, {"name": "DEBUG", "on": ` + "{debug}}]}"
+  })
+
+  expect note("[{hosts_with.join(",")}]", 2) == `env[].on=true with name="DEBUG" (unusual)`
+}
+
+test "a value is unusual even if it's the norm for another block of that name" {
+  usual = "s \{ at /admin \{ allow lan }; at / \{ allow all } }\n"
+  expect note(usual.repeat(2) + usual.replace("lan", "all"), 2)
+    == "at.allow=all with at=/admin (unusual)"
+}
+
+test "a statement is unusual even if another of that name differs in every sibling" {
+  text = List.filled_by(4, n => "h \{ option name h{n}; option router r{n / 3} }\n").join("")
+  expect note(text, 3) == "option=router r1 (unusual); option=name h3"
+}
