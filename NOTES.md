@@ -27,7 +27,9 @@
 - Siblings get rows in this order: an example of each shape, those with unusual values, the other
   ones, and exact repeats. A shape's example is its first typical member.
 - A value is unusual if its siblings have a norm, and at most one in ten has a value so rare. In a
-  group of 3 to 19, it has to be the only exception.
+  group of 3 to 19, it has to be the only exception. Values are compared by their path. Where a path
+  repeats, they're also compared by the nearest block's title, a listed record's first member, or a
+  statement's first word.
 - A note quotes at most 32 columns of a value, from near where it differs from the others. A range
   of numbers is given only if its ends are certain.
 - Exact repeats stay folded unless all of them fit, or their fold is opened.

@@ -43,6 +43,7 @@ option, label or path, and with 3 if output was lost.
 | `# …` | A note. It quotes from the entry or the fold, and doesn't change any count. |
 | `+a=1`, `-a`, `~a="1"` | Unlike the usual shape, this one has `a`, lacks it, or has another kind of value there. `-a[] (string)` lacks just that kind of item. |
 | `(unusual)` | Few of the siblings have this value. |
+| `allow=all with location=/admin` | The value is the one in that block or record. |
 | `[cut @7]` | The value was too long, and `--open @7` shows all of it. |
 
 A label works at any screen size, but only for the same file. After an edit it may name another

@@ -27,8 +27,10 @@ pub fn on_sibling(ranking: Ranking, rank: Int, is_folded: Bool) -> List<Text> {
   }
 
   model_texts = sorted_texts(model_facts)
-  odd_facts = ranking.group(sibling).odd_facts
-  for fact in odd_facts_of(facts, odd_facts) {
+  var said = Set<Fact>()
+  for fact in odd_facts_of(facts, ranking.group(sibling).odd_facts) {
+    if fact.aspect is :value_starting(_) and said.has(fact.plain()) { continue }
+    said.add(fact.plain())
     remarks.push("{describe(ranking.survey, fact, model_texts)} (unusual)")
   }
 
@@ -37,7 +39,7 @@ pub fn on_sibling(ranking: Ranking, rank: Int, is_folded: Bool) -> List<Text> {
   usual = Set.of(model_facts)
   columns = columns_of(model_facts)
   for fact in facts {
-    is_different = columns.has(fact.column) and not usual.has(fact) and not odd_facts.has(fact)
+    is_different = columns.has(fact.column) and not usual.has(fact) and not said.has(fact)
     if is_different and fact.aspect is :value and is_inside(ranking.survey, fact) {
       remarks.push(describe(ranking.survey, fact, model_texts))
     }
@@ -167,7 +169,8 @@ fn describe(survey: Survey, fact: Fact, model_texts: Map<Column, List<Text>>) ->
   match fact.aspect {
     :name => "name {value}"
     :length => "{place} holds {value}".trim_start()
-    :value => assignment(place, value)
+    :value | :value_starting(_) => assignment(place, value)
+    :value_under(caption) => "{assignment(place, value)} with {short(survey.caption_text(caption))}"
   }
 }
 

@@ -15,19 +15,35 @@ pub type Column = distinct Int
 // The last part of a path. The sibling itself has no parent, and no name here.
 pub data Step { parent: Column?, name: Text, kind: Kind }
 
-pub type Aspect = value | name | length
+// What tells apart the containers that share a path, such as `location=/admin` or `name="DEBUG"`.
+pub type Caption = distinct Int
+
+// Unrelated settings can share a path. So a value is also compared with just those that are under
+// the same caption, and a statement with those that have the same first word.
+pub type Aspect = value | name | length | value_under(Caption) | value_starting(Text)
 
 // Every entry gives a `value` fact, which is empty for most containers.
 pub data Fact { column: Column, aspect: Aspect, text: Text }
 
-pub type Survey { steps: List<Step>, columns: Map<Step, Column>, facts: List<List<Fact>> }
+// Returns the same fact, without a caption or a first word.
+pub fn Fact.plain(self) -> Fact {
+  Fact { ..self, aspect: if @aspect is :name | :length { @aspect } else { :value } }
+}
+
+pub type Survey {
+  steps: List<Step> = [],
+  columns: Map<Step, Column> = Map(),
+  caption_texts: List<Text> = [],
+  captions: Map<Text, Caption> = Map(),
+  facts: List<List<Fact>> = [],
+}
 
 pub fn Survey.new(siblings: [Entry]) -> Survey {
-  var survey = Survey { steps: [], columns: Map(), facts: [] }
+  var survey = Survey {}
   for sibling in siblings {
     column = survey.column(Step { parent: none, name: "", kind: sibling.kind })
     var facts = Set.of([Fact { column, aspect: :name, text: sibling.name }])
-    survey.collect(sibling, column, edit facts)
+    survey.collect(sibling, column, none, edit facts)
     survey.facts.push(facts.keys())
   }
 
@@ -42,7 +58,13 @@ fn Survey.column(edit self, take step: Step) -> Column {
   column
 }
 
-fn Survey.collect(edit self, entry: Entry, column: Column, edit facts: Set<Fact>) {
+fn Survey.collect(
+  edit self,
+  entry: Entry,
+  column: Column,
+  caption: Caption?,
+  edit facts: Set<Fact>,
+) {
   facts.add(Fact { column, aspect: :value, text: entry.value })
   if entry.kind.is_container {
     facts.add(Fact { column, aspect: :length, text: "{entry.children.size}" })
@@ -50,9 +72,32 @@ fn Survey.collect(edit self, entry: Entry, column: Column, edit facts: Set<Fact>
 
   for child in entry.children {
     inner = @column(Step { parent: column, name: child.name, kind: child.kind })
-    @collect(child, inner, edit facts)
+    @collect(child, inner, @caption_of(child) else caption, edit facts)
+    if child.kind.is_container { continue }
+    if caption is some(under) {
+      facts.add(Fact { column: inner, aspect: :value_under(under), text: child.value })
+    }
+
+    if child.kind is :statement and child.value.cut(' ') is (word, some(_)) {
+      facts.add(Fact { column: inner, aspect: :value_starting(word), text: child.value })
+    }
   }
 }
+
+// A block is known by the words before its brace, and a record in a list by its first member.
+fn Survey.caption_of(edit self, entry: Entry) -> Caption? {
+  first = try entry.children.first()
+  source = if entry.name.is_empty() and entry.value.is_empty() { first } else { entry }
+  if source.name.is_empty() or source.value.is_empty() { return none }
+  text = "{source.name}={source.value}"
+  if @captions.get(text) is some(known) { return known }
+  caption = Caption(@caption_texts.size)
+  @caption_texts.push(text)
+  @captions[text] = caption
+  caption
+}
+
+pub fn Survey.caption_text(self, caption: Caption) -> Str { @caption_texts[Int(caption)] }
 
 // Returns the facts about the sibling at this index, once each, in the file's order.
 pub fn Survey.facts_of(self, index: Int) -> [Fact] { @facts[index] }
@@ -81,6 +126,8 @@ pub fn Survey.odd_facts(self, indexes: [Int]) -> Map<Fact, F64> {
     commonest = ascending[ascending.size - 1]
     if commonest * norm_ratio < indexes.size { continue }
 
+    // Only some of the siblings may have this caption or first word.
+    compared = min(ascending.sum(), indexes.size)
     var as_rare = Map<Int, Int>(), total = 0
     for count in ascending {
       total += count
@@ -89,11 +136,14 @@ pub fn Survey.odd_facts(self, indexes: [Int]) -> Map<Fact, F64> {
 
     for text, count in counts {
       rare = as_rare.get(count) else panic("every count was added")
-      if rare <= max(indexes.size / odd_ratio, 1) and 2 * count <= commonest {
-        odd[Fact { column, aspect, text }] = F64(indexes.size) / F64(rare)
+      if rare <= max(compared / odd_ratio, 1) and 2 * count <= commonest {
+        odd[Fact { column, aspect, text }] = F64(compared) / F64(rare)
       }
     }
   }
 
+  // A value that's odd in its whole column needn't be reported again.
+  found = Set.of(odd.keys())
+  odd.retain((fact, _) => fact == fact.plain() or not found.has(fact.plain()))
   odd
 }
