@@ -50,3 +50,19 @@ test "a variant of a common shape is opened in full, or not at all" {
   expect sketch(text, 7) == "(0(0) 1(0) 2)"
   expect sketch(text, 8) == "(0(0) 1 2(0 1 2 3))"
 }
+
+// Opens `levels` levels of the file, and counts the facts that all its sections keep.
+fn count_facts(root: Entry, levels: Int) -> Int {
+  plan = make(root, Place.root(root), 0, 1000, (section, _) => section.depth < levels)
+  plan.sections.values().sum(section => {
+    ranking = section.ranking
+    ranking.siblings.sum(sibling => ranking.survey.facts_of(sibling.place.index).size)
+  })
+}
+
+fn numbers(count: Size) -> Text { "[{List.filled_by(count, n => "{n}").join(",")}]" }
+
+test "a list isn't surveyed again for each level that's around it" {
+  root = json_reader.parse(`{"a":`.repeat(30) + numbers(500) + "}".repeat(30))
+  expect count_facts(root, 30) <= 4 * root.size
+}
