@@ -66,3 +66,26 @@ test "a list isn't surveyed again for each level that's around it" {
   root = json_reader.parse(`{"a":`.repeat(30) + numbers(500) + "}".repeat(30))
   expect count_facts(root, 30) <= 4 * root.size
 }
+
+table Wrapper      | before: Str                    | after: Str {
+  member           | `{"a":`                        | "}"
+  item             | "["                            | "]"
+  after_a_setting  | `{"b": 1, "a":`                | "}"
+  before_a_section | `{"a":`                        | `, "b": {"c": 1}}`
+  among_alike      | `[{"a": 1}, {"a": {"a": []}},` | `, [[1]]]`
+}
+
+test "what the plan keeps is in proportion to the file, however it's nested" (
+  first: Wrapper,
+  others: List<Wrapper>,
+) {
+  wrappers = [first] + others
+  var text = numbers(500)
+  for level in 0..30 {
+    wrapper = wrappers[level % wrappers.size]
+    text = wrapper.before + text + wrapper.after
+  }
+
+  root = json_reader.parse(text)
+  expect count_facts(root, 30) <= 8 * root.size
+}
