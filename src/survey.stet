@@ -35,19 +35,29 @@ pub type Survey {
   columns: Map<Step, Column> = Map(),
   caption_texts: List<Text> = [],
   captions: Map<Text, Caption> = Map(),
-  facts: List<List<Fact>> = [],
+  facts: List<List<Fact>>,
+  shared_columns: Int? = none,  // how many there were before the largest sibling was added
 }
 
+// A survey is kept for each level that's opened, and most of a file may be inside all of them. So
+// the largest sibling goes last, and is only entered where another has something to compare with.
 pub fn Survey.new(siblings: [Entry]) -> Survey {
-  var survey = Survey {}
-  for sibling in siblings {
-    column = survey.column(Step { parent: none, name: "", kind: sibling.kind })
-    var facts = Set.of([Fact { column, aspect: :name, text: sibling.name }])
-    survey.collect(sibling, column, none, edit facts)
-    survey.facts.push(facts.keys())
+  var survey = Survey { facts: List.filled(siblings.size, []) }
+  largest = siblings.find_max_by(sibling => sibling.size) else return survey
+  for index, sibling in siblings {
+    if index != largest { survey.add(index, sibling) }
   }
 
+  survey.shared_columns = survey.steps.size
+  survey.add(largest, siblings[largest])
   survey
+}
+
+fn Survey.add(edit self, index: Int, sibling: Entry) {
+  column = @column(Step { parent: none, name: "", kind: sibling.kind })
+  var facts = Set.of([Fact { column, aspect: :name, text: sibling.name }])
+  @collect(sibling, column, none, edit facts)
+  @facts[index] = facts.keys()
 }
 
 fn Survey.column(edit self, take step: Step) -> Column {
@@ -70,6 +80,7 @@ fn Survey.collect(
     facts.add(Fact { column, aspect: :length, text: "{entry.children.size}" })
   }
 
+  if @shared_columns is some(count) and Int(column) >= count { return }
   for child in entry.children {
     inner = @column(Step { parent: column, name: child.name, kind: child.kind })
     @collect(child, inner, @caption_of(child) else caption, edit facts)
