@@ -83,3 +83,10 @@ test "a long value is cut, and its label shows all of it" {
 
 expect drawn("42", 5) == "42"
 expect drawn("[]", 5, open: "@0+1") fails UnknownLabel {}
+
+test "an example that just fits on its row is shown whole, like its sibling" {
+  expect drawn(`[{"a": "abcdefgh"}, {"a": "ijklmnop"}]`, 2, 19) == """
+    [0] \{a: "abcdefgh"}
+    [1] \{a: "ijklmnop"}
+    """
+}
