@@ -170,3 +170,14 @@ test "a file that has no more entries than there are rows isn't folded" (samples
   file.add_all(samples, true)
   expect printed(file.text, "@0", file.entries + 1, 1000).all(line => not line.contains("@"))
 }
+
+test "siblings that each fit on a row aren't folded if each has one" (samples: List<Sample>) {
+  var file = Writer { allows_text: false }
+  file.add_all(samples, true)
+  rows = max(reader.parse(file.text, none).children.size, 1)
+  with_heading = if rows < 5 { rows } else { rows + 1 }
+  wide = printed(file.text, "@0", with_heading, 10_000)
+  columns = try wide.map(line => line.cut_text(" # ").0.size).max()
+  expect printed(file.text, "@0", with_heading, columns).map(line => read_row(line))
+    == wide.map(line => read_row(line))
+}
