@@ -33,8 +33,9 @@
 - A note quotes at most 32 columns of a value, from near where it differs from the others. A range
   of numbers is given only if its ends are certain.
 - Exact repeats stay folded unless all of them fit, or their fold is opened.
-- An entry that fits on one row is shown whole. Indentation takes at most a third of the columns, and
-  what's deeper is folded.
+- An entry that fits on one row is shown whole, though an example may be opened or folded to leave
+  room for "1 of N alike". Indentation takes at most a third of the columns, and what's deeper is
+  folded.
 - The heading is left out below 5 rows. With one row, several siblings can only be shown as a fold,
   so following labels takes at least two.
 - A fold's count and label are never cut. If the columns can't hold them, nothing is printed, and the

@@ -115,7 +115,8 @@ fn heading(path: [Place], label: Label, count: Int, has_folds: Bool, columns: Ex
 
 // Indentation may take a third of the screen. What's deeper is reached by its label.
 fn can_open(section: Section, rank: Int, columns: Int) -> Bool {
-  (section.depth + 1) * indent_columns <= columns / 3 and whole_row(section, rank, columns) is none
+  (section.depth + 1) * indent_columns <= columns / 3
+    and whole_row(section, rank, alike_mark(section, rank), columns) is none
 }
 
 fn indent(section: Section) -> Text { " ".repeat(section.depth * indent_columns) }
@@ -126,12 +127,12 @@ fn alike_mark(section: Section, rank: Int) -> Text {
   if section.ranking.is_example(rank) and count > 1 { " (1 of {count} alike)" } else { "" }
 }
 
-// Returns the row that shows an entry with all that's in it, if that fits.
-fn whole_row(section: Section, rank: Int, columns: Int) -> Text? {
+// Returns the row that shows an entry with all that's in it, if that leaves room for its mark.
+fn whole_row(section: Section, rank: Int, mark: Str, columns: Int) -> Text? {
   // A character has at most four bytes.
   text = try wording.whole(section.ranking.siblings[rank].place, columns.saturating_mul(4))
   row = printable(indent(section) + text)
-  if width(row) + alike_mark(section, rank).size <= columns { row } else { none }
+  if width(row) + mark.size <= columns { row } else { none }
 }
 
 // `entries` counts those that the rows show, and those that their folds say they hide.
@@ -231,7 +232,7 @@ fn Page.add_sibling(edit self, section: Section, rank: Int, is_open: Bool) {
   @entries += 1
   if is_open {
     @add_text(indent(section) + wording.title(place) + mark)
-  } else if whole_row(section, rank, @columns) is some(row) {
+  } else if whole_row(section, rank, mark, @columns) is some(row) {
     @add_text(row + mark)
     @entries += place.entry.size - 1
   } else if place.entry.size == 1 {
