@@ -36,10 +36,16 @@ fn terminal_size() -> Dimensions {
 }
 
 fn run(options: Options) {
-  // The overview is drawn at the size that was asked for, and it's all that's printed.
+  // The overview is drawn for the size, the label and the file that were asked for, and it's all
+  // that's printed.
   claim before overview.draw(_, _, size) {
     size.rows == (options.rows else size.rows)
       and size.columns == (options.columns else size.columns)
+  }
+
+  claim before overview.draw(file, opened, _) {
+    Label.parse(options.open) == opened
+      and any reader.parse(_, _) returned parsed { identical(parsed, file) }
   }
 
   claim if succeeds {

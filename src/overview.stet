@@ -37,6 +37,16 @@ pub fn draw(root: Entry, label: Label, limits: Dimensions) -> Screen {
   claim if label.is_in(root) { never (fails UnknownLabel) }
   claim if label.is_in(root) and limits.columns >= ample_columns { succeeds }
 
+  // The screen has just the rows of the page for this file and label, which account for every
+  // entry.
+  claim before container_page(trail, opened, _) {
+    identical(trail[0].entry, root) and opened == label
+  }
+
+  claim if succeeds and label.is_in(root) {
+    any container_page(_, _, _) returned page { result.lines == page.rows }
+  }
+
   path = entries.path_to(root, label.number) else fail UnknownLabel {}
   top = path[path.size - 1]
   is_value = top.entry.children.is_empty() and (path.size > 1 or not top.entry.kind.is_container)
@@ -146,6 +156,8 @@ type Page {
   claim every row in @rows { fits(row, @columns) }
 
 fn Page.add_heading(edit self, path: [Place], label: Label) {
+  claim @rows.size == old @rows.size + 1 and @rows[1..] == old @rows
+
   @rows.insert(0, heading(path, label, @entries, @has_folds, @columns))
 }
 

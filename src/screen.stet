@@ -74,10 +74,12 @@ fn escape(c: Char) -> Text {
 // Replaces control codes and other characters that can't be seen with escapes such as \u001b.
 pub fn printable(text: Str) -> Text {
   claim is_printable(result)
+  claim if is_printable(text) { result == text }
 
   var safe = ""
   for c in text.chars {
     invariant is_printable(safe)
+    invariant if is_printable(text) { is_printable(_rest) and safe.bytes + _rest == text.bytes }
 
     if is_safe(c) {
       safe.push_char(c)
@@ -116,6 +118,7 @@ pub fn first_columns(text: Str, columns: Int) -> Str {
 // Returns the text in printable form, and ends it with an ellipsis if it had to be cut to fit.
 pub fn fit(text: Str, columns: Int) -> Text {
   claim if columns >= 0 { fits(result, columns) } else { result.is_empty() }
+  claim if fits(text, columns) { result == text }
 
   safe = printable(text)
   if width(safe) <= columns { return safe }
