@@ -86,11 +86,12 @@ pub fn Section.shown_ranks(self) -> List<Int> {
 fn Section.rows_up_to(self, end: Size) -> Int { end - @start + Int(end < @ranking.siblings.size) }
 
 // Exact repeats tell nothing new, so they're only shown if that does away with the fold, or if the
-// user opened a fold of them.
+// user opened a fold of them. The first sibling is always worth a row.
 fn Section.next_end(self) -> Size {
   claim @end <= result <= @ranking.siblings.size
+  claim if @end == @start and @has_fold() { result > @end and @rows_up_to(result) <= 2 }
 
-  is_pointless = @start == 0 and @ranking.siblings[@end].is_repeat
+  is_pointless = @start == 0 and @end > 0 and @ranking.siblings[@end].is_repeat
   size = @ranking.siblings.size
 
   // A fold takes a row, so a last sibling might as well have that row itself.
@@ -165,7 +166,7 @@ spec fn Step.is_under(self, root: Entry, top: Place) -> Bool {
   @parent.is_in(root)
     and @parent.entry.children.size > 0
     and if @depth == 0 {
-      identical(@parent, top)
+      identical(@parent, top) and not @is_all_or_nothing
     } else {
       @depth > 0 and @parent.number > top.number
     }
@@ -195,6 +196,11 @@ pub fn make(
   claim result.sections.has(top.number)
   claim every _, section in result.sections { section.is_planned(root, top, skipped) }
 
+  // Opening a fold always shows something new, if there's a row to spare for it.
+  claim if rows >= 2 {
+    result.sections.get(top.number) is some(section) and section.end > skipped
+  }
+
   shapes = Shapes(root)
   var sections = Map<Int, Section>(), steps = Heap<Step>(), rows_left = rows
   steps.push(Step { parent: top, depth: 0, worth: 1.0 }, is_better)
@@ -202,6 +208,7 @@ pub fn make(
     invariant rows_left >= 0
       and rows_left + sections.values().sum(section => section.rows()) == rows
     invariant sections.has(top.number) or sections.is_empty()
+    invariant if rows >= 2 and sections.get(top.number) is some(opened) { opened.end > skipped }
     invariant sections.has(top.number)
       or (not steps.is_empty() and every next in steps.items() { next.depth == 0 })
     invariant every next in steps.items() { next.is_under(root, top) }
