@@ -289,7 +289,6 @@ fn Page.add_fold(edit self, title: Str, fold: Fold) {
   }
 
   start = fit(title, @columns - tag.size - 1)
-  proof plain_text_fits(tag)
   proof plain_text_fits(" {tag}")
   proof widths_add_up(start, " {tag}")
   @rows.push(if start.is_empty() { tag } else { "{start} {tag}" })
