@@ -7,7 +7,20 @@
 - **What is an entry?** It's taken to be any member, list item, statement or block, at any depth.
   So a fold's count includes all that's nested in the siblings that it hides.
 - **Which brace-delimited syntax?** The spec names none, so the reader takes the common ground of
-  nginx, BIND, dhcpd, Junos and HCL.
+  nginx, BIND, dhcpd, Junos and HCL. Where they disagree it guesses, and a wrong guess can give
+  wrong counts with no warning. A `--format` for each would settle these:
+  - A line that starts with `/*.php` begins a comment, which hides all up to the next `*/`.
+  - `a 1 //b; c` and `a 1# b; c` have no comment, so `c` is a statement.
+  - A statement that runs on over lines that aren't indented further is read as several.
+  - The bracket in `location = /a( {` or `password = a(b` takes in all up to the next `)`.
+- **Is a section with over 100 settings a lookup table?** It's taken for one, so its settings aren't
+  unique shapes, and a lone `deny` can be folded while a second `allow` is shown. Otherwise a long
+  table of hosts would fill the screen.
+- **Does a container's long title need a label?** It's cut with none, and only more `--columns`
+  shows all of it. A label for it would be a third kind.
+- **Are all files UTF-8, with LF or CR LF?** They're taken to be. UTF-16 comes out as nonsense, and
+  Latin-1 values that differ only in an accent count as exact repeats. Such files could be refused,
+  or decoded by an option.
 
 ## Rules that must always hold
 1. The overview never has more rows, or wider rows, than I gave it.

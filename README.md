@@ -67,7 +67,8 @@ part, so take labels from a new overview.
   That a row's words really spell out its entry is only tested.
 - **A fold's label opens what it hid.** It's read back as it was printed, and in the same file it
   names the same siblings at any screen size. It's never refused as unknown, nor as too narrow with
-  80 columns or more. That `--open` and the file are handed to the layout is only tested.
+  80 columns or more. With two rows or more, the plan gives one of those siblings a row. Reading the
+  file is only tested.
 
 The proofs are about runs that end without a crash. `Screen.add` still checks the rows and columns
 on every run, for builds that skip the proofs, and those checks are proved never to fail. Other
@@ -78,9 +79,13 @@ crashes, such as a failed lookup in the ranking or the notes, are only tested, a
 | What | Where |
 |-|-|
 | Both formats are read back as they were written | src/block_syntax.tests, src/model.tests |
+| HCL's expressions, untidy indentation and JSON's comments don't change the entries | src/expressions.tests, src/margins.tests, src/reader.tests |
 | Each row's words, the shapes, and the numbers in "N more", "1 of N alike" and the heading | src/walkthrough.tests, from 2 rows and 40 columns up |
 | Following the labels comes to an end, and reaches every entry once | src/walkthrough.tests, src/rules.tests |
 | `[cut @N]` labels lead to all of a long value | src/cut_values.tests |
 | A screen that's too narrow is told a width that's enough | src/rules.tests, src/cut_values.tests |
-| The notes, the choice of unusual values, and how rows are shared among containers | examples in each module's tests |
+| A note's names, ranges and missing items are true, and it shows where long values differ | src/true_notes.tests |
+| One changed setting among many hosts gets a row and a note | src/planted.tests |
+| What's kept for the notes doesn't grow with the depth that's opened | src/plan.tests |
+| The rest of the notes, the choice of unusual values, and how rows are shared among containers | examples in each module's tests |
 | Files of up to 1.3 million lines, and a real terminal | test/large.py |
