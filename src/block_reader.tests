@@ -81,6 +81,11 @@ test "a statement that's indented by spaces runs on over lines that have tabs" {
   expect read("    types a\n\t\tb\n\t\tc;") == "types<a b c>"
 }
 
+test "quotes in here documents don't hide a file's only semicolon" {
+  here = "<<END\n\"\nEND"
+  expect read("a = {here}\nb\n  c;\nd = {here}") == "a<{here}> b<c> d<{here}>"
+}
+
 test "a backslash joins lines that end with CR LF" {
   expect read("a 1 \\\r\n  2\r\nb") == "a<1 \\\r\n 2> b<>"
 }
