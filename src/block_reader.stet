@@ -5,9 +5,7 @@
 //     name = words…        a statement, and `= { … }` is a block
 //     name = [a, b]        a list
 import scan { Scanner }
-import ./block_words {
-  Context, margin_at, may_have_semicolons, read_word, read_words, skip_gap, skip_quoted,
-}
+import ./block_words { Context, margin_at, read_word, read_words, skip_gap, skip_quoted }
 import ./entries { Entry, max_nesting }
 
 const name_bytes = ascii_set_where(c => c.is_letter() or c.is_digit() or "_-.".has(c))
@@ -22,20 +20,27 @@ table Container | closer: Str | context: Context {
   list          | "]"         | :item
 }
 
-// What an entry's reader has to know about the rest of the file.
-data Scope { depth: Int, has_semicolons: Bool }
+// One reading of the file.
+data Pass { may_run_on: Bool, saw_semicolon: Bool = false }
 
-fn Scope.inner(self) -> Scope { Scope { ..self, depth: @depth + 1 } }
+pub fn parse(text: Str) -> Entry { read_file(text, may_run_on: text.has(';')) }
 
-pub fn parse(text: Str) -> Entry {
-  var input = scan.new(text)
-  scope = Scope { depth: 1, has_semicolons: may_have_semicolons(text) }
-  Entry(:block, "", children: read_children(edit input, :file, scope))
+// If every semicolon turns out to be in a value or a comment, the file is read again line by line.
+fn read_file(text: Str, may_run_on: Bool) -> Entry {
+  var input = scan.new(text), pass = Pass { may_run_on }
+  children = read_children(edit input, :file, 1, edit pass)
+  if may_run_on and not pass.saw_semicolon { return read_file(text, may_run_on: false) }
+  Entry(:block, "", children: children)
 }
 
 // Starts just after the container's opening bracket.
-fn read_children(edit input: Scanner, container: Container, scope: Scope) -> List<Entry> {
-  if scope.depth > max_nesting {
+fn read_children(
+  edit input: Scanner,
+  container: Container,
+  depth: Int,
+  edit pass: Pass,
+) -> List<Entry> {
+  if depth > max_nesting {
     fail input.error("this is nested more than {max_nesting} levels deep")
   }
 
@@ -50,16 +55,18 @@ fn read_children(edit input: Scanner, container: Container, scope: Scope) -> Lis
 
     if container is not :file and input.eat(container.closer) { return children }
     if input.peek_byte() == '}' { fail input.error("this } closes nothing") }
+    if input.peek_byte() == ';' { pass.saw_semicolon = true }
     if input.eat(";") or (container.context.ends_at_comma and input.eat(",")) { continue }
-    children.push(read_entry(edit input, container.context, scope))
+    children.push(read_entry(edit input, container.context, depth, edit pass))
   }
 }
 
-fn read_entry(edit input: Scanner, surrounding: Context, scope: Scope) -> Entry {
+fn read_entry(edit input: Scanner, surrounding: Context, depth: Int, edit pass: Pass) -> Entry {
   start = input.offset()
   assigned = if surrounding is :item { none } else { read_assigned_name(edit input) }
   is_value = assigned is not none or surrounding is :item
-  if is_value and read_container(edit input, assigned else "", scope) is some(container) {
+  if is_value
+      and read_container(edit input, assigned else "", depth, edit pass) is some(container) {
     return container
   }
 
@@ -76,7 +83,7 @@ fn read_entry(edit input: Scanner, surrounding: Context, scope: Scope) -> Entry 
 
   read_words(edit input, context, edit words)
   if not context.ends_at_comma and input.peek_byte() == '\n' {
-    read_continuation(edit input, context, scope, start, edit words)
+    read_continuation(edit input, context, pass.may_run_on, start, edit words)
   }
 
   is_block = input.eat("\{")
@@ -85,15 +92,16 @@ fn read_entry(edit input: Scanner, surrounding: Context, scope: Scope) -> Entry 
 
   // In nginx's `location = /health {`, the sign is one of the words.
   if assigned is not none { words.insert(0, "=") }
-  Entry(:block, name, words.join(" "), read_children(edit input, :block, scope.inner()))
+  Entry(:block, name, words.join(" "), read_children(edit input, :block, depth + 1, edit pass))
 }
 
 // Reads a value that's a list or a block, and doesn't move if it's anything else.
-fn read_container(edit input: Scanner, name: Str, scope: Scope) -> Entry? {
+fn read_container(edit input: Scanner, name: Str, depth: Int, edit pass: Pass) -> Entry? {
   var ahead = input
   is_list = not starts_with_address(ahead) and ahead.eat("[")
   if not (is_list or ahead.eat("\{")) or starts_with_for(ahead) { return none }
-  children = read_children(edit ahead, if is_list { :list } else { :value_block }, scope.inner())
+  children =
+    read_children(edit ahead, if is_list { :list } else { :value_block }, depth + 1, edit pass)
   if starts_with_operator(ahead) { return none }
   input = ahead
   Entry(if is_list { :list } else { :block }, name, children: children)
@@ -143,7 +151,7 @@ fn read_assigned_name(edit input: Scanner) -> Text? {
 fn read_continuation(
   edit input: Scanner,
   context: Context,
-  scope: Scope,
+  may_run_on: Bool,
   start: Size,
   edit words: List<Text>,
 ) {
@@ -153,7 +161,7 @@ fn read_continuation(
     skip_gap(edit ahead)
 
     // A tab may have any width, so another mix of tabs and spaces counts as further.
-    if scope.has_semicolons and not margin.starts_with(margin_at(ahead.text, ahead.offset())) {
+    if may_run_on and not margin.starts_with(margin_at(ahead.text, ahead.offset())) {
       read_words(edit ahead, context, edit more)
     }
   }

@@ -200,21 +200,3 @@ pub fn margin_at(text: Str, offset: Size) -> Str {
   start = (text.bytes[..offset].find_last('\n') else -1) + 1
   text[start..text.bytes.skip(start, blanks)]
 }
-
-// Returns false if there's surely no semicolon outside quotes and comments.
-pub fn may_have_semicolons(text: Str) -> Bool {
-  var input = scan.new(text)
-  while not input.is_at_end() {
-    var words = List<Text>()
-    {
-      skip_gap(edit input)
-      read_words(edit input, :directive, edit words)
-    } catch scan.ParseError(_) {
-      return true
-    }
-
-    if input.next() == ';' { return true }
-  }
-
-  false
-}
