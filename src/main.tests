@@ -67,3 +67,73 @@ test "blocks are read too, and --format overrides the guess" with scenarios {
     expect run_command("--format json", input: "a 1;").exit_code == 1
   })
 }
+
+// Each rule allows a subnet and the office, but the one at `odd` allows the world in its place.
+fn firewall(count: Size, odd: Int, subnet: fn(Int) -> Int) -> Text {
+  rules = List.filled_by(count, n => {
+    second: Str = if n == odd { "0.0.0.0/0" } else { "192.0.2.0/24" }
+    "rule r{n} \{\n  cidr = [\"10.0.{subnet(n)}.0/24\", \"{second}\"]\n}\n"
+  })
+
+  rules.join("")
+}
+
+test "the one rule that lacks a common item gets a row" with scenarios {
+  with_tool(() => {
+    expect run_command("-r 3 -c 100", input: firewall(6, 4, n => n)).stdout.lines() == [
+      `rule r0 {cidr: ["10.0.0.0/24", "192.0.2.0/24"]} (1 of 6 alike)`,
+      `rule r4 {cidr: ["10.0.4.0/24", "0.0.0.0/0"]} # cidr[] lacks "192.0.2.0/24" (unusual)`,
+      `... 4 more alike [16 hidden @0+2] # rule: r1, r2, r3, r5; cidr[]: "192.0.2.0/24" x4, 4 others`,
+    ]
+
+    expect run_command("-r 6 -c 100", input: firewall(60, 33, n => n)).stdout.lines()[4]
+      == `rule r33 {cidr: ["10.0.33.0/24", "0.0.0.0/0"]} # cidr[] lacks "192.0.2.0/24" (unusual)`
+  })
+}
+
+test "the one server that lacks a common statement gets a row" with scenarios {
+  input = """
+    server \{ allow 10.0.0.0/24; allow 127.0.0.1; }
+    server \{ allow 127.0.0.1; allow 10.0.1.0/24; }
+    server \{ allow 10.0.2.0/24; allow 127.0.0.1; }
+    server \{ allow all; allow 10.0.3.0/24; }
+    server \{ allow 10.0.4.0/24; allow 127.0.0.1; }
+    """
+
+  with_tool(() => {
+    expect run_command("-r 3 -c 120", input: input).stdout.lines() == [
+      `server {allow 10.0.0.0/24; allow 127.0.0.1} (1 of 5 alike)`,
+      `server {allow all; allow 10.0.3.0/24} # allow lacks 127.0.0.1 (unusual)`,
+      `... 3 more alike [9 hidden @0+2] # allow: 127.0.0.1 x3, 10.0.1.0/24, 10.0.2.0/24, 10.0.4.0/24`,
+    ]
+  })
+}
+
+test "a note that gives the unusual item doesn't add the one that it replaced" with scenarios {
+  with_tool(() => {
+    expect run_command("-r 3 -c 100", input: firewall(6, 4, _ => 0)).stdout.lines() == [
+      `rule r0 {cidr: ["10.0.0.0/24", "192.0.2.0/24"]} (1 of 6 alike)`,
+      `rule r4 {cidr: ["10.0.0.0/24", "0.0.0.0/0"]} # cidr[]="0.0.0.0/0" (unusual)`,
+      `... 4 more alike [16 hidden @0+2] # rule: r1, r2, r3, r5`,
+    ]
+  })
+}
+
+test "no node of a mesh is unusual for lacking itself" with scenarios {
+  input = """
+    node a \{ peer b; peer c; peer d; }
+    node b \{ peer a; peer c; peer d; }
+    node c \{ peer a; peer b; peer d; }
+    node d \{ peer a; peer b; peer c; }
+    """
+
+  with_tool(() => {
+    expect run_command("-r 5 -c 80", input: input).stdout.lines() == [
+      "16 entries",
+      `node a {peer b; peer c; peer d}`,
+      `node b {peer a; peer c; peer d}`,
+      `node c {peer a; peer b; peer d}`,
+      `node d {peer a; peer b; peer c}`,
+    ]
+  })
+}
