@@ -30,6 +30,8 @@
 4. A fold's label opens just what that fold hid, at any terminal size, and following the labels
    reaches every entry.
 5. Nothing in the file can send control codes to my terminal.
+6. When a note says that a sibling lacks a value, it does lack it at that path, and nearly all of its
+   shape have it.
 
 ## Other rules
 - A plain value's shape is its name and its kind (string, number, boolean, null or statement). A
@@ -43,6 +45,14 @@
   group of 3 to 19, it has to be the only exception. Values are compared by their path. Where a path
   repeats, they're also compared by the nearest block's title, a listed record's first member, or a
   statement's first word.
+- Among three or more siblings of one shape, a value is common at a path if at most one in ten lack
+  it there, whatever the order. Those that lack any common value at that path are unusual, if
+  together they're at most one in ten. In a group of 3 to 19, "one in ten" means one. They rank like
+  siblings with an unusual value that's as rare as they are together.
+- Their note says `cidr[] lacks "192.0.2.0/24" (unusual)` for each missing value, unless it already
+  calls a value at that path unusual, or the length of the list or block that would hold it. A
+  missing `ssl;` is `ssl lacks (none)`. A sibling with `peer a {…}` doesn't lack `peer a;`, though
+  a value has to be common as just one of those.
 - A note quotes at most 32 columns of a value, from near where it differs from the others. A range
   of numbers is given only if its ends are certain.
 - Exact repeats stay folded unless all of them fit, or their fold is opened.

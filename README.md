@@ -43,6 +43,7 @@ option, label or path, and with 3 if output was lost.
 | `# …` | A note. It quotes from the entry or the fold, and doesn't change any count. |
 | `+a=1`, `-a`, `~a="1"` | Unlike the usual shape, this one has `a`, lacks it, or has another kind of value there. `-a[] (string)` lacks just that kind of item. |
 | `(unusual)` | Few of the siblings have this value. |
+| `allow lacks lan (unusual)` | Nearly all the siblings of this shape have that value there, and this one doesn't. |
 | `allow=all with location=/admin` | The value is the one in that block or record. |
 | `[cut @7]` | The value was too long, and `--open @7` shows all of it. |
 
@@ -86,6 +87,7 @@ crashes, such as a failed lookup in the ranking or the notes, are only tested, a
 | A screen that's too narrow is told a width that's enough | src/rules.tests, src/cut_values.tests |
 | A note's names, ranges and missing items are true, and it shows where long values differ | src/true_notes.tests |
 | One changed setting among many hosts gets a row and a note | src/planted.tests |
+| A note says `lacks` just where the sibling lacks a value that nearly all of its shape have, and such siblings get rows before ordinary ones | src/lacking.tests |
 | What's kept for the notes doesn't grow with the depth that's opened | src/plan.tests |
 | The rest of the notes, the choice of unusual values, and how rows are shared among containers | examples in each module's tests |
 | Files of up to 1.3 million lines, and a real terminal | test/large.py |

@@ -11,6 +11,9 @@ const max_part_columns = 32
 // A value that's cut keeps this much on each side of the place where it differs from another.
 const context_columns = 8
 
+// This stands for the value of a statement or a block that has only a name.
+pub const no_value = "(none)"
+
 // `is_folded` says that the sibling's contents can't be seen, so its ordinary values are news too.
 pub fn on_sibling(ranking: Ranking, rank: Int, is_folded: Bool) -> List<Text> {
   sibling = ranking.siblings[rank]
@@ -26,12 +29,18 @@ pub fn on_sibling(ranking: Ranking, rank: Int, is_folded: Bool) -> List<Text> {
     return if is_folded { preview(entry) } else { [] }
   }
 
+  odd_facts = odd_facts_of(ranking, sibling)
   model_texts = sorted_texts(model_facts)
+
+  // A value that it lacks mustn't be quoted so that it looks like one that it has.
+  lacks = odd_facts.filter(fact => fact.aspect is :lack)
+  own_texts = sorted_texts(if lacks.is_empty() { lacks } else { lacks + facts })
   var said = Set<Fact>()
-  for fact in odd_facts_of(facts, ranking.group(sibling).odd_facts) {
+  for fact in odd_facts {
     if fact.aspect is :value_starting(_) and said.has(fact.plain()) { continue }
     said.add(fact.plain())
-    remarks.push("{describe(ranking.survey, fact, model_texts)} (unusual)")
+    others = if fact.aspect is :lack { own_texts } else { model_texts }
+    remarks.push("{describe(ranking.survey, fact, others)} (unusual)")
   }
 
   if not is_folded { return remarks }
@@ -59,9 +68,20 @@ fn model_for(ranking: Ranking, rank: Int) -> read Sibling? {
 // The sibling's own name and value are already in its title.
 fn is_inside(survey: Survey, fact: Fact) -> Bool { survey.step(fact.column).parent is not none }
 
-fn odd_facts_of(facts: [Fact], odd_facts: Map<Fact, F64>) -> List<Fact> {
-  found = facts.filter_map(fact => odd_facts.get(fact).map(surprise => (copy fact, surprise)))
-  found.sorted_by(((_, surprise)) => -surprise).map(((fact, _)) => fact)
+// The most surprising come first. What a sibling lacks is left out if it has an odd value in that
+// slot, or if the container that would hold it has an odd length.
+fn odd_facts_of(ranking: Ranking, sibling: Sibling) -> List<Fact> {
+  survey = ranking.survey
+  oddities = survey.oddities_of(sibling.place.index, ranking.group(sibling).exceptions)
+  facts = oddities.sorted_by(oddity => -oddity.surprise).map(oddity => copy oddity.fact)
+  values = facts.filter(fact => fact.plain().aspect is :value)
+  odd_slots = Set.of(values.map(fact => survey.slot(fact.column)))
+  odd_lengths = columns_of(facts.filter(fact => fact.aspect is :length))
+  facts.filter(fact => {
+    slot = survey.slot(fact.column)
+    is_told = odd_slots.has(slot) or (slot.parent is some(parent) and odd_lengths.has(parent))
+    not (fact.aspect is :lack and is_told)
+  })
 }
 
 // Lists what was added (+), changed its kind (~) or is missing (-). Returns none if the two have
@@ -77,11 +97,11 @@ fn shape_changes(survey: Survey, facts: [Fact], model_facts: [Fact]) -> List<Tex
   }
 
   added_paths = Set.of(added.map(fact => path(survey, fact.column)))
-  kept = Set.of(facts.map(fact => slot(survey, fact.column)))
+  kept = Set.of(facts.map(fact => survey.slot(fact.column)))
   var gone = Set<(Text, Text)>()
   for fact in missing {
     // A list may have lost just one kind of item.
-    is_kept = kept.has(slot(survey, fact.column))
+    is_kept = kept.has(survey.slot(fact.column))
     kind: Text = if is_kept { " ({survey.step(fact.column).kind.noun})" } else { "" }
     gone.add((path(survey, fact.column), kind))
   }
@@ -92,11 +112,6 @@ fn shape_changes(survey: Survey, facts: [Fact], model_facts: [Fact]) -> List<Tex
 
   shared = columns_of(facts).intersection(columns_of(model_facts)).size - 1  // less the root's
   if remarks.size <= shared { remarks } else { none }
-}
-
-// Columns that differ only in their kind have the same slot.
-fn slot(survey: Survey, column: Column) -> (Column?, Text) {
-  (survey.step(column).parent, survey.step(column).name)
 }
 
 fn sorted_texts(facts: [Fact]) -> Map<Column, List<Text>> {
@@ -169,6 +184,7 @@ fn describe(survey: Survey, fact: Fact, model_texts: Map<Column, List<Text>>) ->
   match fact.aspect {
     :name => "name {value}"
     :length => "{place} holds {value}".trim_start()
+    :lack => "{place} lacks {if value.is_empty() { no_value } else { value }}"
     :value | :value_starting(_) => assignment(place, value)
     :value_under(caption) => "{assignment(place, value)} with {short(survey.caption_text(caption))}"
   }

@@ -82,3 +82,35 @@ test "a statement is unusual even if another of that name differs in every sibli
   text = List.filled_by(4, n => "h \{ option name h{n}; option router r{n / 3} }\n").join("")
   expect note(text, 3) == "option=router r1 (unusual); option=name h3"
 }
+
+// Returns the note on the last of four hosts. Each has a `to` of its own, and then these settings.
+fn note_on_last(usual: Str, last: Str) -> Text {
+  text = List.filled_by(4, n => "h \{ to h{n}; {if n < 3 { usual } else { last }} }\n").join("")
+  note(text, 3, is_folded: false)
+}
+
+test "each common value that's missing is noted once" {
+  expect note_on_last("to a; to b; to a", "to x; to y; to z")
+    == "to lacks a (unusual); to lacks b (unusual)"
+  expect note_on_last("to", "to x") == "to lacks (none) (unusual)"
+  expect note("[[1, 0], [2, 0], [3, 4]]", 2) == "[] lacks 0 (unusual); []=3; []=4"
+}
+
+test "a missing value is left out just for an odd value there, or its container's odd length" {
+  expect note_on_last("to a", "") == "holds 1 (unusual)"
+  expect note_on_last("to net a", "to net b") == "to=net b (unusual)"
+  expect note_on_last("to a; on 1", "to x; on 2") == "on=2 (unusual); to lacks a (unusual)"
+  expect note_on_last("to a; b = [1]", "to x; b = [1, 1]")
+    == "b holds 2 (unusual); to lacks a (unusual)"
+}
+
+test "a value isn't missing if it has moved from a statement to a block's title" {
+  expect note_on_last("to a; to b \{}", "to b; to a \{}") == "to=a (unusual)"
+  text = List.filled_by(3, n => "h \{ to h{n}; to a; to t{n} \{} }\n").join("")
+  expect note(text + "h \{ to h3; to t3; to a \{} }", 3, is_folded: false) == ""
+}
+
+test "a long missing value is quoted from where it differs from the sibling's own" {
+  url = "https://internal.example.com/services/api"
+  expect note_on_last("to {url}/prod", "to {url}/test") == "to lacks ...ces/api/prod (unusual)"
+}

@@ -4,7 +4,7 @@
 // That's what lets a label name a fold by how many siblings it leaves out.
 import ./entries { Entry, Kind, Place }
 import ./shapes { Shape, Shapes }
-import ./survey { Fact, Survey }
+import ./survey { Exceptions, Fact, Survey }
 
 // A shape is a main one if at least one in this many of its family have it.
 const main_shape_ratio = 10
@@ -24,10 +24,11 @@ pub data Group {
   count: Int = 0,
   size: Int = 0,
   turn: Int = 0,
-  odd_facts: Map<Fact, F64> = Map(),
+  exceptions: Exceptions = Exceptions(),
 }
 
-// `surprise` is 0 unless the sibling has an odd value. A repeat is an exact copy of an earlier one.
+// `surprise` is 0 unless the sibling has an odd value or lacks a common one. A repeat is an exact
+// copy of an earlier one.
 pub data Sibling { place: Place, shape: Shape, surprise: F64 = 0.0, is_repeat: Bool = false }
 
 pub fn Sibling.is_odd(self) -> Bool { @surprise >= min_odd_surprise and not @is_repeat }
@@ -105,7 +106,7 @@ pub fn rank(parent: Place, shapes: Shapes) -> Ranking {
   survey = Survey(parent.entry.children)
   for shape, members in siblings.group_by(sibling => sibling.shape) {
     edit group = groups.get(shape) else panic("every sibling's shape has a group")
-    group.odd_facts = survey.odd_facts(members.map(member => member.place.index))
+    group.exceptions = survey.exceptions(members.map(member => member.place.index))
   }
 
   var seen = Set<Entry>(), times_seen = Map<(Shape, Fact), Int>()
@@ -131,11 +132,10 @@ fn surprise(
   edit times_seen: Map<(Shape, Fact), Int>,
 ) -> F64 {
   var highest = 0.0
-  for fact in survey.facts_of(sibling.place.index) {
-    first_surprise = group.odd_facts.get(fact) else continue
-    edit times = times_seen.get_or_insert((sibling.shape, fact), 0)
+  for oddity in survey.oddities_of(sibling.place.index, group.exceptions) {
+    edit times = times_seen.get_or_insert((sibling.shape, oddity.fact), 0)
     times += 1
-    highest = max(highest, first_surprise / F64(times * times))
+    highest = max(highest, oddity.surprise / F64(times * times))
   }
 
   highest

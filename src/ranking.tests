@@ -35,3 +35,23 @@ test "a unique shape comes before even the oddest value" {
 }
 
 test "exact repeats come last" { expect order("[1, 1, 2, 2, 3, 3]") == [0, 2, 4, 1, 3, 5] }
+
+// Orders 30 hosts, of which some have an odd port, and some lack the item that the others share.
+fn order_of_hosts(odd: [Int], lacking: [Int]) -> List<Int> {
+  hosts = List.filled_by(30, n => {
+    "\{\"port\": {Int(odd.has(n))}, \"to\": [{n}, {if lacking.has(n) { 100 + n } else { -1 }}]}"
+  })
+
+  order("[{hosts.join(",")}]")
+}
+
+test "lacking a common value ranks like having an odd one that's as rare" {
+  expect order_of_hosts([5, 6], [9])[..5] == [0, 9, 5, 6, 1]
+  expect order_of_hosts([9], [5, 6])[..5] == [0, 9, 5, 6, 1]
+  expect order_of_hosts([5, 6], [0, 8])[..5] == [1, 0, 5, 6, 8]
+}
+
+test "one in ten may lack a common value, and no more" {
+  expect order_of_hosts([], [7, 8, 9])[..5] == [0, 7, 8, 9, 1]
+  expect order_of_hosts([], [6, 7, 8, 9])[..5] == [0, 1, 2, 3, 4]
+}

@@ -1,5 +1,5 @@
 // The note on a fold of siblings, which says what values they have.
-import ./notes { list_entries, short, short_among, short_path }
+import ./notes { list_entries, no_value, short, short_among, short_path }
 import ./ranking { Ranking, Sibling }
 
 // With more values than this, a column is summed up and not listed.
@@ -84,7 +84,7 @@ fn spread(counts: Map<Text, Int>) -> Text {
 }
 
 fn counted(value: Str, count: Int, texts: [Text]) -> Text {
-  shown: Text = if value.is_empty() { "(none)" } else { short_among(value, texts) }
+  shown: Text = if value.is_empty() { no_value } else { short_among(value, texts) }
   if count == 1 { shown } else { "{shown} x{count}" }
 }
 

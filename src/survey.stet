@@ -2,7 +2,7 @@
 import ./entries { Entry, Kind }
 
 // A value is odd if it, and all in its column that are as rare, are in at most one sibling in ten.
-// In a smaller group, it has to be the only exception.
+// In a smaller group, it has to be the only exception. A value is common if as few lack it.
 const odd_ratio = 10
 
 // A column has no odd values unless its commonest is in one sibling in twenty. Otherwise they're
@@ -15,20 +15,27 @@ pub type Column = distinct Int
 // The last part of a path. The sibling itself has no parent, and no name here.
 pub data Step { parent: Column?, name: Text, kind: Kind }
 
+// Columns that differ only in their kind have the same slot.
+pub data Slot { parent: Column?, name: Text }
+
 // What tells apart the containers that share a path, such as `location=/admin` or `name="DEBUG"`.
 pub type Caption = distinct Int
 
 // Unrelated settings can share a path. So a value is also compared with just those that are under
 // the same caption, and a statement with those that have the same first word.
-pub type Aspect = value | name | length | value_under(Caption) | value_starting(Text)
+pub type Aspect = value | name | length | lack | value_under(Caption) | value_starting(Text)
 
 // Every entry gives a `value` fact, which is empty for most containers.
 pub data Fact { column: Column, aspect: Aspect, text: Text }
 
 // Returns the same fact, without a caption or a first word.
 pub fn Fact.plain(self) -> Fact {
-  Fact { ..self, aspect: if @aspect is :name | :length { @aspect } else { :value } }
+  Fact { ..self, aspect: if @aspect is :name | :length | :lack { @aspect } else { :value } }
 }
+
+// A fact that sets a sibling apart. A surprise of 50 means that one sibling in 50 has something so
+// rare in that column.
+pub data Oddity { fact: Fact, surprise: F64 }
 
 pub type Survey {
   steps: List<Step> = [],
@@ -115,9 +122,15 @@ pub fn Survey.facts_of(self, index: Int) -> [Fact] { @facts[index] }
 
 pub fn Survey.step(self, column: Column) -> read Step { @steps[Int(column)] }
 
+pub fn Survey.slot(self, column: Column) -> Slot {
+  Slot { parent: @step(column).parent, name: @step(column).name }
+}
+
+pub type Tally = Map<(Column, Aspect), Map<Text, Int>>
+
 // Counts how many of these siblings have each fact, column by column.
-pub fn Survey.tally(self, indexes: [Int]) -> Map<(Column, Aspect), Map<Text, Int>> {
-  var tally = Map<(Column, Aspect), Map<Text, Int>>()
+pub fn Survey.tally(self, indexes: [Int]) -> Tally {
+  var tally: Tally = Map()
   for index in indexes {
     for fact in @facts[index] {
       tally.get_or_insert((fact.column, fact.aspect), Map()).increment(fact.text)
@@ -127,18 +140,40 @@ pub fn Survey.tally(self, indexes: [Int]) -> Map<(Column, Aspect), Map<Text, Int
   tally
 }
 
-// Returns the facts that are odd among these siblings, and how surprising each is. A surprise of 50
-// means that one sibling in 50 has something so rare in that column.
-pub fn Survey.odd_facts(self, indexes: [Int]) -> Map<Fact, F64> {
+// What's odd among the siblings of one shape: some facts, each with its surprise, and what the
+// siblings at some indexes lack.
+pub type Exceptions { facts: Map<Fact, F64> = Map(), lacks: Map<Int, List<Oddity>> = Map() }
+
+pub fn Exceptions.new() -> Exceptions { Exceptions {} }
+
+pub fn Survey.exceptions(self, indexes: [Int]) -> Exceptions {
+  if indexes.size < 3 { return Exceptions() }
+  tally = @tally(indexes)
+  Exceptions { facts: odd_facts(tally, indexes.size), lacks: @odd_lacks(tally, indexes) }
+}
+
+// Returns what's odd about the sibling at this index: first what it has, and then what it lacks.
+pub fn Survey.oddities_of(self, index: Int, exceptions: Exceptions) -> List<Oddity> {
+  var found = @facts[index].filter_map(fact => {
+    surprise = try exceptions.facts.get(fact)
+    Oddity { fact, surprise }
+  })
+
+  if exceptions.lacks.get(index) is some(lacks) { found.extend(lacks) }
+  found
+}
+
+fn max_exceptions(siblings: Int) -> Int { max(siblings / odd_ratio, 1) }
+
+fn odd_facts(tally: Tally, siblings: Int) -> Map<Fact, F64> {
   var odd = Map<Fact, F64>()
-  if indexes.size < 3 { return odd }
-  for (column, aspect), counts in @tally(indexes) {
+  for (column, aspect), counts in tally {
     ascending = counts.values().sorted()
     commonest = ascending[ascending.size - 1]
-    if commonest * norm_ratio < indexes.size { continue }
+    if commonest * norm_ratio < siblings { continue }
 
     // Only some of the siblings may have this caption or first word.
-    compared = min(ascending.sum(), indexes.size)
+    compared = min(ascending.sum(), siblings)
     var as_rare = Map<Int, Int>(), total = 0
     for count in ascending {
       total += count
@@ -147,7 +182,7 @@ pub fn Survey.odd_facts(self, indexes: [Int]) -> Map<Fact, F64> {
 
     for text, count in counts {
       rare = as_rare.get(count) else panic("every count was added")
-      if rare <= max(compared / odd_ratio, 1) and 2 * count <= commonest {
+      if rare <= max_exceptions(compared) and 2 * count <= commonest {
         odd[Fact { column, aspect, text }] = F64(compared) / F64(rare)
       }
     }
@@ -157,4 +192,42 @@ pub fn Survey.odd_facts(self, indexes: [Int]) -> Map<Fact, F64> {
   found = Set.of(odd.keys())
   odd.retain((fact, _) => fact == fact.plain() or not found.has(fact.plain()))
   odd
+}
+
+// Siblings that lack any common value in one slot are counted together. So none is odd in a mesh,
+// where each lacks itself.
+fn Survey.odd_lacks(self, tally: Tally, indexes: [Int]) -> Map<Int, List<Oddity>> {
+  var odd = Map<Int, List<Oddity>>()
+  for _, lacks in @lacks(tally, indexes).group_by(((_, fact)) => @slot(fact.column)) {
+    lacking = Set.of(lacks.map(((index, _)) => index)).size
+    if lacking > max_exceptions(indexes.size) { continue }
+    surprise = F64(indexes.size) / F64(lacking)
+    for (index, fact) in lacks { odd.get_or_insert(index, []).push(Oddity { fact, surprise }) }
+  }
+
+  odd
+}
+
+// Returns each common value that one of these siblings lacks, with that sibling's index. It's
+// looked for in the whole slot, since a sibling with `peer a { … }` doesn't lack `peer a`.
+fn Survey.lacks(self, tally: Tally, indexes: [Int]) -> List<(Int, Fact)> {
+  var wanted = Map<(Slot, Text), Fact>(), lacks = List<(Int, Fact)>()
+  for (column, aspect), counts in tally {
+    for text, count in counts {
+      if aspect is :value and 0 < indexes.size - count <= max_exceptions(indexes.size) {
+        wanted[(@slot(column), text)] = Fact { column, aspect: :lack, text }
+      }
+    }
+  }
+
+  texts = Set.of(wanted.map((_, fact) => copy fact.text))
+  for index in indexes {
+    values = @facts[index].filter(fact => fact.aspect is :value and texts.has(fact.text))
+    held = Set.of(values.map(fact => (@slot(fact.column), copy fact.text)))
+    for value, fact in wanted {
+      if not held.has(value) { lacks.push((index, fact)) }
+    }
+  }
+
+  lacks
 }

@@ -2,7 +2,7 @@ import ./json_reader
 
 fn odd_values(count: Int, item: fn(Int) -> Text) -> List<Text> {
   root = json_reader.parse("[{List.filled_by(count, item).join(",")}]")
-  odd = Survey(root.children).odd_facts(List.filled_by(count, index => index))
+  odd = Survey(root.children).exceptions(List.filled_by(count, index => index)).facts
   odd.map((fact, surprise) => "{fact.aspect} {fact.text} {surprise}")
 }
 
