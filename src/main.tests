@@ -137,3 +137,19 @@ test "no node of a mesh is unusual for lacking itself" with scenarios {
     ]
   })
 }
+
+test "lines may end with CR alone, and errors count them" with scenarios {
+  with_tool(() => {
+    expect run_command("-r 10", input: "# c\ra 1;\rb 2;\r")
+      == CommandResult { stdout: "2 entries\na 1\nb 2\n" }
+    expect run_command("-r 10", input: "a \{\r  b 1;\r}\r}\r")
+      == CommandResult { exit_code: 1, stderr: "glance: line 4, column 1: this } closes nothing\n" }
+  })
+}
+
+test "a here document's lines don't keep the CR of CR LF" with scenarios {
+  with_tool(() => {
+    expect run_command("-r 10", input: "a = <<E\r\nx\r\ny\r\nE\r\nb = 1\r\n")
+      == CommandResult { stdout: "2 entries\na <<E\\nx\\ny\\nE\nb 1\n" }
+  })
+}
