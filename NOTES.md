@@ -32,6 +32,8 @@
 5. Nothing in the file can send control codes to my terminal.
 6. When a note says that a sibling lacks a value, it does lack it at that path, and nearly all of its
    shape have it.
+7. A file with LF line ends and no CR gives the same overview and labels when I save it with CR LF,
+   or with CR.
 
 ## Other rules
 - A plain value's shape is its name and its kind (string, number, boolean, null or statement). A
@@ -64,6 +66,8 @@
 - A fold's count and label are never cut. If the columns can't hold them, nothing is printed, and the
   error says how many are enough.
 - A value that's cut gets a `[cut @N]` label, unless that would take over half of the row.
+- In both formats CR LF is read as LF everywhere, and so is CR in a file that has no LF. Errors count
+  those lines. Any other CR ends no line: it's a space between words, and is kept inside a value.
 - A file is JSON if it starts with `[`, `{"` or `{}`, apart from spaces and comments, but not if it
   starts with a `[section]`. JSON may have `#`, `//` and `/*` comments, trailing commas and repeated
   names.

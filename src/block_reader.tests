@@ -1,3 +1,5 @@
+import ./reader
+
 fn outline(parent: Entry) -> Text {
   parts = parent.children.map(entry => {
     inside: Text = if entry.kind.is_container { "{entry.kind}({outline(entry)})" } else { "" }
@@ -7,7 +9,7 @@ fn outline(parent: Entry) -> Text {
   parts.join(" ")
 }
 
-fn read(text: Str) -> Text { outline(parse(text)) }
+fn read(text: Str) -> Text { outline(reader.parse(text, :blocks)) }
 
 fn mistake(text: Str) -> Text {
   _ = parse(text) catch scan.ParseError(e) { return "{e.line}:{e.column} {e.message}" }
@@ -62,7 +64,7 @@ test "an IPv6 address with a port is one value, and not a list" {
 }
 
 test "a here document doesn't take in the line ending after its marker" {
-  expect read("t = <<END\r\nx\r\nEND\r\nu = 1") == "t<<<END\r\nx\r\nEND> u<1>"
+  expect read("t = <<END\r\nx\r\nEND\r\nu = 1") == "t<<<END\nx\nEND> u<1>"
 }
 
 test "a statement ends with its line, unless indented lines lead to a semicolon" {
@@ -87,7 +89,13 @@ test "quotes in here documents don't hide a file's only semicolon" {
 }
 
 test "a backslash joins lines that end with CR LF" {
-  expect read("a 1 \\\r\n  2\r\nb") == "a<1 \\\r\n 2> b<>"
+  expect read("a 1 \\\r\n  2\r\nb") == "a<1 \\\n 2> b<>"
+}
+
+test "in a file that has an LF, a CR by itself doesn't end a line" {
+  expect read("a 1\rb 2\n# c\rd\n") == "a<1 b 2>"
+  expect read("a \"x\ry\r\r\nz\"") == "a<\"x\ry\r\nz\">"
+  expect read("a \\\r\r\nb") == "a<\\\r> b<>"
 }
 
 test "comments are dropped, but paths aren't taken for them" {

@@ -57,6 +57,12 @@ table Sign | text: Str {
   arrow    | " => "
 }
 
+table LineEnd | text: Str {
+  lf          | "\n"
+  cr_lf       | "\r\n"
+  cr          | "\r"
+}
+
 type Value = word(Word) | here_document | list(List<Value>) | members(List<(Name, Value)>)
 
 type Body =
@@ -66,7 +72,7 @@ type Body =
   | assignment(Sign, Value)
 
 data Directive { gap: Gap, name: Name, body: Body }
-data Style { indent_by_tabs: Bool, has_semicolon_after_braces: Bool, has_crlf: Bool }
+data Style { indent_by_tabs: Bool, has_semicolon_after_braces: Bool, line_end: LineEnd }
 
 const here_document = "<<-END\n a = \{ \"\n  END"
 
@@ -172,17 +178,8 @@ fn Writer.add_value(edit self, name: Str, value: Value, is_item: Bool = true) ->
   }
 }
 
-// A line break inside a value is kept as the file has it.
-fn with_crlf(entry: Entry) -> Entry {
-  Entry(entry.kind, entry.name, entry.value.replace("\n", "\r\n"), entry.children.map(with_crlf))
-}
-
 test "a file of blocks is read back as it was written" (directives: List<Directive>, style: Style) {
   var file = Writer { style }
   root = Entry(:block, "", children: file.add_directives(directives, 0))
-  if style.has_crlf {
-    expect reader.parse(file.text.replace("\n", "\r\n"), none) == with_crlf(root)
-  } else {
-    expect reader.parse(file.text, none) == root
-  }
+  expect reader.parse(file.text.replace("\n", style.line_end.text), none) == root
 }

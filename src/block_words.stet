@@ -88,7 +88,6 @@ pub fn read_word(edit input: Scanner, context: Context, is_operand: Bool) -> Tex
       open_brackets -= 1
     }
 
-    if input.eat("\\\r\n") { continue }
     _ = input.eat("\\")
     _ = input.next()
   }

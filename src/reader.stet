@@ -13,11 +13,16 @@ pub type Format = json | blocks
 // replaced and not refused.
 pub fn parse(bytes: [u8], format: Format?) -> Entry {
   decoded = bytes.utf8_lossy()
-  text = decoded.trim_prefix("\u{feff}")
+  text = with_lf_line_ends(decoded.trim_prefix("\u{feff}"))
   match format else guess_format(text) {
     :json => json_reader.parse(text)
     :blocks => block_reader.parse(text)
   }
+}
+
+// The readers only know LF. In a file that has one, a CR by itself doesn't end a line.
+fn with_lf_line_ends(text: Str) -> Text {
+  text.replace(if text.has('\n') { "\r\n" } else { "\r" }, "\n")
 }
 
 // This only looks at the start, so that damaged JSON is reported, and isn't read as blocks.
