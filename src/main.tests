@@ -153,3 +153,15 @@ test "a here document's lines don't keep the CR of CR LF" with scenarios {
       == CommandResult { stdout: "2 entries\na <<E\\nx\\ny\\nE\nb 1\n" }
   })
 }
+
+test "UTF-16 is refused, with any format" with scenarios {
+  input = "\{\u{0}\"\u{0}a\u{0}\"\u{0}:\u{0}1\u{0}}\u{0}"
+  with_tool(() => {
+    for options in ["", "--format json", "--format blocks"] {
+      expect run_command(options, input: input) == CommandResult {
+        exit_code: 1,
+        stderr: "glance: this file looks like UTF-16, and should be converted to UTF-8\n",
+      }
+    }
+  })
+}
