@@ -12,6 +12,9 @@ pub type Format = json | blocks
 // Old settings files often have comments in another encoding, so bytes that aren't UTF-8 are
 // replaced and not refused.
 pub fn parse(bytes: [u8], format: Format?) -> Entry {
+  // UTF-16 starts with a byte-order mark, or else has a zero in its first character.
+  claim if bytes is [0xff, 0xfe, ..] | [0xfe, 0xff, ..] | [0, ..] | [_, 0, ..] { fails }
+
   decoded = bytes.utf8_lossy()
   text = with_lf_line_ends(decoded.trim_prefix("\u{feff}"))
   match format else guess_format(text) {
