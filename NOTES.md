@@ -66,6 +66,9 @@
 - A fold's count and label are never cut. If the columns can't hold them, nothing is printed, and the
   error says how many are enough.
 - A value that's cut gets a `[cut @N]` label, unless that would take over half of the row.
+- A file that starts with the bytes FF FE or FE FF, or has a zero in its first two, is refused with
+  any `--format`. No overview is printed, the exit code is 1, and the error says that it looks like
+  UTF-16 and should be converted to UTF-8.
 - In both formats CR LF is read as LF everywhere, and so is CR in a file that has no LF. Errors count
   those lines. Any other CR ends no line: it's a space between words, and is kept inside a value.
 - A file is JSON if it starts with `[`, `{"` or `{}`, apart from spaces and comments, but not if it

@@ -65,8 +65,13 @@ fn run(options: Options) {
     fail Failure { exit_code: 2, message: "{e}" }
   }
 
-  root = reader.parse(bytes, options.format) catch scan.ParseError(e) {
-    fail Failure { exit_code: 1, message: "line {e.line}, column {e.column}: {e.message}" }
+  root = reader.parse(bytes, options.format) catch e {
+    message: Text = match e {
+      scan.ParseError(mistake) => "line {mistake.line}, column {mistake.column}: {mistake.message}"
+      reader.LooksLikeUtf16(_) => "this file looks like UTF-16, and should be converted to UTF-8"
+    }
+
+    fail Failure { exit_code: 1, message }
   }
 
   page = overview.draw(root, label, limits) catch e {

@@ -9,12 +9,17 @@ const section_bytes = ascii_set_where(c => c.is_letter() or "_-".has(c))
 
 pub type Format = json | blocks
 
+pub data LooksLikeUtf16 {}
+
 // Old settings files often have comments in another encoding, so bytes that aren't UTF-8 are
 // replaced and not refused.
 pub fn parse(bytes: [u8], format: Format?) -> Entry {
   // UTF-16 starts with a byte-order mark, or else has a zero in its first character.
-  claim if bytes is [0xff, 0xfe, ..] | [0xfe, 0xff, ..] | [0, ..] | [_, 0, ..] { fails }
+  claim (fails LooksLikeUtf16)
+    == (bytes is [0xff, 0xfe, ..] | [0xfe, 0xff, ..] | [0, ..] | [_, 0, ..])
 
+  start = bytes.first_items(2)
+  if start.has(0) or start is [0xff, 0xfe] | [0xfe, 0xff] { fail LooksLikeUtf16 {} }
   decoded = bytes.utf8_lossy()
   text = with_lf_line_ends(decoded.trim_prefix("\u{feff}"))
   match format else guess_format(text) {
