@@ -165,3 +165,22 @@ test "UTF-16 is refused, with any format" with scenarios {
     }
   })
 }
+
+test "Latin-1 values that differ only in an accent aren't exact repeats" with scenarios {
+  input =
+    List.filled_by(30, n => concat(["u \{ n Ren", [if n == 17 { 0xe8 } else { 0xe9 }], "; }"]))
+  with_tool(() => {
+    expect run_command("-r 3", input: input.join("\n")).stdout.lines() == [
+      "u \{n René} (1 of 30 alike)",
+      "u \{n Renè} # n=Renè (unusual)",
+      "... 28 more alike [56 hidden @0+2] # exact repeats",
+    ]
+  })
+}
+
+test "Latin-1's control codes are escaped" with scenarios {
+  with_tool(() => {
+    expect run_command("", input: concat(["a ", [0x9b], "2J"]))
+      == CommandResult { stdout: "1 entry\na \\u009b2J\n" }
+  })
+}
