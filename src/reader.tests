@@ -63,3 +63,33 @@ test "a file has the same entries, or the same mistake, with any line ends" (
   // Two editors may have left a mixture.
   expect outcome("\r\n" + text, format) == outcome("\n" + text.replace("\n", "\r\n"), format)
 }
+
+type HighByte = u8 where it >= 0x80
+
+// Between two whole characters, no byte of these is part of valid UTF-8.
+type Damage = stray(HighByte) | cut_short | overlong | surrogate | beyond_unicode
+
+fn Damage.bytes(self) -> List<u8> {
+  match self {
+    :stray(byte) => [byte]
+    :cut_short => [0xf0, 0x9f, 0x98]
+    :overlong => [0xc0, 0xa2]
+    :surrogate => [0xed, 0xa0, 0x80]
+    :beyond_unicode => [0xf4, 0x90, 0x80, 0x80]
+  }
+}
+
+test "UTF-8 is kept, and every other byte is read as its Latin-1 character" (
+  damages: List<Damage>,
+) {
+  (open, close) = each(("a ", ""), (`["`, `"]`), (`{"`, `": 1}`))
+  whole = each("x", "é", "日", "\u{fffd}", "\u{1f600}")
+  var file = copy open.bytes, meant: Text = open
+  for damage in damages {
+    file.extend(concat([whole, damage.bytes()]))
+    meant.add(whole)
+    for byte in damage.bytes() { meant.push_char(Char(byte)) }
+  }
+
+  expect parse(concat([file, close]), none) == parse(meant + close, none)
+}
