@@ -18,9 +18,6 @@
   table of hosts would fill the screen.
 - **Does a container's long title need a label?** It's cut with none, and only more `--columns`
   shows all of it. A label for it would be a third kind.
-- **Are all files UTF-8, with LF or CR LF?** They're taken to be. UTF-16 comes out as nonsense, and
-  Latin-1 values that differ only in an accent count as exact repeats. Such files could be refused,
-  or decoded by an option.
 
 ## Rules that must always hold
 1. The overview never has more rows, or wider rows, than I gave it.
@@ -69,6 +66,7 @@
 - A file that starts with the bytes FF FE or FE FF, or has a zero in its first two, is refused with
   any `--format`. No overview is printed, the exit code is 1, and the error says that it looks like
   UTF-16 and should be converted to UTF-8.
+- Each byte that isn't part of valid UTF-8 is read as its Latin-1 character.
 - In both formats CR LF is read as LF everywhere, and so is CR in a file that has no LF. Errors count
   those lines. Any other CR ends no line: it's a space between words, and is kept inside a value.
 - A file is JSON if it starts with `[`, `{"` or `{}`, apart from spaces and comments, but not if it
@@ -83,5 +81,5 @@
 - In blocks, `name = [` opens a list, unless it's an address with a port, such as `[::1]:80`.
 - In blocks, an HCL expression is one value, even if it has lists or objects in it: a call, a
   conditional, a `for`, an index or a string with `${…}`.
-- Comments aren't entries, and aren't shown. Bytes that aren't UTF-8 are shown as U+FFFD.
+- Comments aren't entries, and aren't shown.
 - A file that's nested more than 10,000 levels deep is refused.

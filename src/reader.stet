@@ -11,8 +11,6 @@ pub type Format = json | blocks
 
 pub data LooksLikeUtf16 {}
 
-// Old settings files often have comments in another encoding, so bytes that aren't UTF-8 are
-// replaced and not refused.
 pub fn parse(bytes: [u8], format: Format?) -> Entry {
   // UTF-16 starts with a byte-order mark, or else has a zero in its first character.
   claim (fails LooksLikeUtf16)
@@ -20,12 +18,26 @@ pub fn parse(bytes: [u8], format: Format?) -> Entry {
 
   start = bytes.first_items(2)
   if start.has(0) or start is [0xff, 0xfe] | [0xfe, 0xff] { fail LooksLikeUtf16 {} }
-  decoded = bytes.utf8_lossy()
+  decoded = decode(bytes)
   text = with_lf_line_ends(decoded.trim_prefix("\u{feff}"))
   match format else guess_format(text) {
     :json => json_reader.parse(text)
     :blocks => block_reader.parse(text)
   }
+}
+
+// Old settings files are often in Latin-1, or partly so. Each byte that isn't part of valid UTF-8
+// is read as that.
+fn decode(bytes: [u8]) -> Text {
+  if bytes.utf8() is some(valid) { return valid }
+  var text = "", at = 0
+  while at < bytes.size {
+    (c, size) = bytes.decode_char(at) else (Char(bytes[at]), 1)
+    text.push_char(c)
+    at += size
+  }
+
+  text
 }
 
 // The readers only know LF. In a file that has one, a CR by itself doesn't end a line.
