@@ -71,6 +71,12 @@ part, so take labels from a new overview.
   80 columns or more. With two rows or more, the plan gives one of those siblings a row. Reading the
   file is only tested.
 
+Two things are proved about reading:
+- **Line ends are restored.** If a text with no CR is saved with LF, CR LF or CR, the step that turns
+  line ends into LF gives that text back. That such files then have the same entries is only tested.
+- **UTF-16 is refused.** A file is refused as UTF-16 just if it starts with FF FE or FE FF, or has a
+  zero in its first two bytes, with any `--format`. The message and the exit code are only tested.
+
 The proofs are about runs that end without a crash. `Screen.add` still checks the rows and columns
 on every run, for builds that skip the proofs, and those checks are proved never to fail. Other
 crashes, such as a failed lookup in the ranking or the notes, are only tested, and so is speed.
@@ -81,6 +87,7 @@ crashes, such as a failed lookup in the ranking or the notes, are only tested, a
 |-|-|
 | Both formats are read back as they were written | src/block_syntax.tests, src/model.tests |
 | HCL's expressions, untidy indentation and JSON's comments don't change the entries | src/expressions.tests, src/margins.tests, src/reader.tests |
+| Line ends don't change the entries or a mistake's position, and Latin-1 bytes are read as such | src/reader.tests, src/block_syntax.tests |
 | Each row's words, the shapes, and the numbers in "N more", "1 of N alike" and the heading | src/walkthrough.tests, from 2 rows and 40 columns up |
 | Following the labels comes to an end, and reaches every entry once | src/walkthrough.tests, src/rules.tests |
 | `[cut @N]` labels lead to all of a long value | src/cut_values.tests |

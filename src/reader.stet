@@ -1,4 +1,6 @@
 // Reads a file in either format.
+part proofs/reader
+
 import scan
 import ./block_reader
 import ./block_words { skip_gap }
@@ -43,6 +45,15 @@ fn decode(bytes: [u8]) -> Text {
 // The readers only know LF. In a file that has one, a CR by itself doesn't end a line.
 fn with_lf_line_ends(text: Str) -> Text {
   text.replace(if text.has('\n') { "\r\n" } else { "\r" }, "\n")
+}
+
+// A text that has no CR comes back as it was, whichever line ends it's saved with.
+pub proof fn line_ends_make_no_difference(text: Str, ending: Str, saved: Str) {
+  require not text.has('\r'), ending is "\n" | "\r\n" | "\r"
+  require saved.bytes == text.bytes.replace("\n", ending)
+  claim with_lf_line_ends(saved) == text
+
+  saving_is_undone(text, ending)
 }
 
 // This only looks at the start, so that damaged JSON is reported, and isn't read as blocks.
