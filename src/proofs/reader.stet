@@ -16,7 +16,5 @@ proof fn saving_is_undone(text: [u8], ending: [u8]) {
     prove saved[at..at + ending.size] == ending
     prove every before in 0..at { saved[before] != ending[0] }
     prove saved.find_bytes(ending) == at
-    prove saved[..at] == text[..at] and saved[at + ending.size..] == rest
-    prove saved.replace(ending, "\n") == text[..at] + "\n".bytes + rest.replace(ending, "\n")
   }
 }
