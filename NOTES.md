@@ -1,23 +1,9 @@
 # Notes
 
 ## Open questions about the spec
-- **Is "shown before" about space, or about position?** It's taken to mean who gets a row first,
-  among the children of one parent. The rows themselves stay in the file's order, because order has
-  meaning in settings: `deny all` printed above an `allow` would mislead.
-- **What is an entry?** It's taken to be any member, list item, statement or block, at any depth.
-  So a fold's count includes all that's nested in the siblings that it hides.
-- **Which brace-delimited syntax?** The spec names none, so the reader takes the common ground of
-  nginx, BIND, dhcpd, Junos and HCL. Where they disagree it guesses, and a wrong guess can give
-  wrong counts with no warning. A `--format` for each would settle these:
-  - A line that starts with `/*.php` begins a comment, which hides all up to the next `*/`.
-  - `a 1 //b; c` and `a 1# b; c` have no comment, so `c` is a statement.
-  - A statement that runs on over lines that aren't indented further is read as several.
-  - The bracket in `location = /a( {` or `password = a(b` takes in all up to the next `)`.
-- **Is a section with over 100 settings a lookup table?** It's taken for one, so its settings aren't
-  unique shapes, and a lone `deny` can be folded while a second `allow` is shown. Otherwise a long
-  table of hosts would fill the screen.
-- **Does a container's long title need a label?** It's cut with none, and only more `--columns`
-  shows all of it. A label for it would be a third kind.
+- **Is an empty line and then a zero byte UTF-16?** With LF or CR the zero is in the first two bytes,
+  so the file is refused. With CR LF it's the third, so the file is read. That's the one case where
+  rule 7 gives way, to the rule about UTF-16.
 
 ## Rules that must always hold
 1. The overview never has more rows, or wider rows, than I gave it.
@@ -33,13 +19,17 @@
    or with CR.
 
 ## Other rules
+- An entry is any member, list item, statement or block, at any depth. So a fold's count includes
+  all that's nested in the siblings that it hides.
+- "Shown before" is about who gets a row among siblings. Rows keep the file's order.
 - A plain value's shape is its name and its kind (string, number, boolean, null or statement). A
   container's is its kind and the set of its children's names and shapes. Values, order, how often a
   child repeats and the container's own name don't count.
 - A container with more than 100 differently named plain values is a lookup table, and those are
-  grouped by kind alone.
+  grouped by kind alone, so none is a unique shape by its name.
 - Siblings get rows in this order: an example of each shape, those with unusual values, the other
-  ones, and exact repeats. A shape's example is its first typical member.
+  ones, and exact repeats. A shape's example is its first typical member. If every member of the
+  usual shape is unusual, its example's note doesn't say so.
 - A value is unusual if its siblings have a norm, and at most one in ten has a value so rare. In a
   group of 3 to 19, it has to be the only exception. Values are compared by their path. Where a path
   repeats, they're also compared by the nearest block's title, a listed record's first member, or a
@@ -62,7 +52,8 @@
   so following labels takes at least two.
 - A fold's count and label are never cut. If the columns can't hold them, nothing is printed, and the
   error says how many are enough.
-- A value that's cut gets a `[cut @N]` label, unless that would take over half of the row.
+- A value that's cut gets a `[cut @N]` label, unless that would take over half of the row. A
+  container's cut title gets no label.
 - A file that starts with the bytes FF FE or FE FF, or has a zero in its first two, is refused with
   any `--format`. No overview is printed, the exit code is 1, and the error says that it looks like
   UTF-16 and should be converted to UTF-8.
@@ -72,6 +63,8 @@
 - A file is JSON if it starts with `[`, `{"` or `{}`, apart from spaces and comments, but not if it
   starts with a `[section]`. JSON may have `#`, `//` and `/*` comments, trailing commas and repeated
   names.
+- There's one block syntax, the common ground of nginx, BIND, dhcpd, Junos and HCL, with no
+  `--format` for each dialect. README.md lists its guesses.
 - In blocks, a statement ends with a semicolon or with its line. In a file that has semicolons, it
   runs on over lines that are indented further, or by another mix of tabs and spaces, and lead to a
   semicolon or a brace. `name = value` never takes in the next block's title. A backslash joins two

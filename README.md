@@ -33,6 +33,9 @@ less a row for the prompt, or 23 by 80 if the output isn't a terminal. `--format
 `--format blocks` overrides its guess. It exits with 1 for a mistake in the file, with 2 for a bad
 option, label or path, and with 3 if output was lost.
 
+Lines may end with LF or CR LF, or with CR if the file has no LF. The file is read as UTF-8, and any
+other byte as Latin-1. A file that looks like UTF-16 is refused with exit code 1, so convert it first.
+
 ## Reading the overview
 
 | You see | It means |
@@ -49,6 +52,21 @@ option, label or path, and with 3 if output was lost.
 
 A label works at any screen size, but only for the same file. After an edit it may name another
 part, so take labels from a new overview.
+
+## Limits
+
+- All dialects of blocks are read by one syntax. It makes four guesses that can give wrong counts
+  without warning:
+  - A line that starts with `/*.php` begins a comment, which hides all up to the next `*/`.
+  - `a 1 //b; c` and `a 1# b; c` have no comment, so `c` is a statement.
+  - A statement that runs on over lines that aren't indented further is read as several.
+  - The bracket in `location = /a( {` or `password = a(b` takes in all up to the next `)`.
+- A section with over 100 differently named plain values is taken for a lookup table. A lone setting
+  there isn't a unique shape, and may be folded.
+- A container's cut title has no label. More `--columns` shows all of it.
+- An odd item in a list, or among repeated statements, can still be missed where the siblings have
+  no common one.
+- A statement's own text can look like a fold.
 
 ## What's proved, and what isn't
 
