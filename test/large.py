@@ -12,8 +12,8 @@ import termios
 PROGRAM = os.environ["PROGRAM"]
 
 
-def save(name, text):
-    with open(name, "w") as file:
+def save(name, text, encoding="utf-8", newline="\n"):
+    with open(name, "w", encoding=encoding, newline=newline) as file:
         file.write(text)
 
 
@@ -69,6 +69,19 @@ def test_blocks():
     assert "listen=8443 ssl (unusual)" in output and "+location.autoindex=on" in output, output
 
 
+def test_firewall():
+    text = "# rules\n" + "".join(
+        f'rule r{n} {{\n  from = ["net{n}", "{"all" if n == 33_333 else "café"}"]\n}}\n'
+        for n in range(100_000)
+    )
+    save("rules.tf", text)
+    output = overview("rules.tf", 6, 100)
+    assert 'rule r33333 {from: ["net33333", "all"]} # from[] lacks "café" (unusual)' in output, output
+    for newline in ["\r\n", "\r"]:
+        save("rules.tf", text, "latin-1", newline)
+        assert overview("rules.tf", 6, 100) == output
+
+
 def test_deepest():
     chain = '{"a":' * 9999 + "1" + "}" * 9999
     save("deep.json", f"[{chain}, {chain}, {chain.replace('1', '2')}]")
@@ -93,5 +106,6 @@ def test_terminal():
 test_json(100_000)
 test_json(1_500)  # This is the spec's twenty thousand lines.
 test_blocks()
+test_firewall()
 test_deepest()
 test_terminal()
