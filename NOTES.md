@@ -1,14 +1,13 @@
 # Notes
 
 ## Open questions about the spec
-- **Is an empty line and then a zero byte UTF-16?** With LF or CR the zero is in the first two bytes,
-  so the file is refused. With CR LF it's the third, so the file is read. That's the one case where
-  rule 7 gives way, to the rule about UTF-16.
+- **Which end of a match's long path should be cut?** The heading cuts a path's start, and a note is
+  cut at its end. A match's path is in a note, so it loses its end.
 
 ## Rules that must always hold
 1. The overview never has more rows, or wider rows, than I gave it.
 2. Every fold tells me exactly how many entries it hides: what's shown and what's hidden add up to
-   the whole file.
+   the whole file. A search adds up to its matches instead.
 3. I never see a second example of a shape while a sibling with a unique shape is hidden.
 4. A fold's label opens just what that fold hid, at any terminal size, and following the labels
    reaches every entry.
@@ -16,7 +15,11 @@
 6. When a note says that a sibling lacks a value, it does lack it at that path, and nearly all of its
    shape have it.
 7. A file with LF line ends and no CR gives the same overview and labels when I save it with CR LF,
-   or with CR.
+   or with CR. The rule about UTF-16 wins over this one, for an empty line and then a zero byte.
+8. A search's counts are exact, and following its "more matches" labels, at any sizes of two rows or
+   more, shows every match just once, with its true line, and nothing else.
+9. A search fits the screen, sends no control codes, and shows a match with a unique shape before a
+   second example of another.
 
 ## Other rules
 - An entry is any member, list item, statement or block, at any depth. So a fold's count includes
@@ -76,3 +79,22 @@
   conditional, a `for`, an index or a string with `${…}`.
 - Comments aren't entries, and aren't shown.
 - A file that's nested more than 10,000 levels deep is refused.
+
+## Other rules, for `--find`
+- An entry's own text has the overview's quotes and escapes, so `\n` finds a line break in a value.
+  A JSON file that's just one plain value has no entries, and so no matches.
+- An entry's line is that of its name, or of its value if it has none. Lines are counted as in errors.
+- Matches get rows in this order: the first of each shape, rarest shape first, even across parents;
+  the first of each own text that has no row yet, rarest text first; and the rest. Ties, and the
+  printed rows, keep the file's order.
+- Rarity and `x3` count all the matches in the part that's searched, also those of earlier screens.
+  Texts that differ in case are different texts.
+- The heading is `2 matches`, or `2 more matches` for a slash label. It's left out below 5 rows, but
+  `0 matches` never is. Both are cut to fit the columns.
+- With one row, several matches can only be shown as a fold, such as `@0/0`.
+- A `[cut @7+30]` label searches all of its entry, as `@7` does.
+- An empty TEXT, a slash label that leaves no match (even where there were none), and a slash label
+  without `--find` print no rows and exit with 2. The last error names `--find`.
+- A match's line and its parent's label are never cut, and nor is a fold or a `[cut]` label after
+  them. If the columns can't hold them, nothing is printed, and the error gives a width that's enough
+  for any search of that file.
