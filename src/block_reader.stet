@@ -6,7 +6,7 @@
 //     name = [a, b]        a list
 import scan { Scanner }
 import ./block_words { Context, margin_at, read_word, read_words, skip_gap, skip_quoted }
-import ./entries { Entry, max_nesting }
+import ./entries { Entry, Source, max_nesting }
 
 const name_bytes = ascii_set_where(c => c.is_letter() or c.is_digit() or "_-.".has(c))
 const address_bytes = ascii_set_where(c => c.is_letter() or c.is_digit() or ":.%".has(c))
@@ -20,17 +20,25 @@ table Container | closer: Str | context: Context {
   list          | "]"         | :item
 }
 
-// One reading of the file.
-data Pass { may_run_on: Bool, saw_semicolon: Bool = false }
+// One reading of the file. `starts` has the offset of each entry so far, by its number.
+data Pass { may_run_on: Bool, saw_semicolon: Bool = false, starts: List<Size> = [0] }
 
-pub fn parse(text: Str) -> Entry { read_file(text, may_run_on: text.has(';')) }
+pub fn parse(text: Str) -> Entry {
+  (root, _) = take read_file(text, may_run_on: text.has(';'))
+  root
+}
+
+pub fn parse_with_lines(text: Str) -> Source {
+  (root, starts) = take read_file(text, may_run_on: text.has(';'))
+  Source(root, text, starts)
+}
 
 // If every semicolon turns out to be in a value or a comment, the file is read again line by line.
-fn read_file(text: Str, may_run_on: Bool) -> Entry {
+fn read_file(text: Str, may_run_on: Bool) -> (Entry, List<Size>) {
   var input = scan.new(text), pass = Pass { may_run_on }
   children = read_children(edit input, :file, 1, edit pass)
   if may_run_on and not pass.saw_semicolon { return read_file(text, may_run_on: false) }
-  Entry(:block, "", children: children)
+  (Entry(:block, "", children: children), pass.starts)
 }
 
 // Starts just after the container's opening bracket.
@@ -63,6 +71,7 @@ fn read_children(
 
 fn read_entry(edit input: Scanner, surrounding: Context, depth: Int, edit pass: Pass) -> Entry {
   start = input.offset()
+  pass.starts.push(start)
   assigned = if surrounding is :item { none } else { read_assigned_name(edit input) }
   is_value = assigned is not none or surrounding is :item
   if is_value
@@ -100,9 +109,14 @@ fn read_container(edit input: Scanner, name: Str, depth: Int, edit pass: Pass) -
   var ahead = input
   is_list = not starts_with_address(ahead) and ahead.eat("[")
   if not (is_list or ahead.eat("\{")) or starts_with_for(ahead) { return none }
+  earlier_entries = pass.starts.size
   children =
     read_children(edit ahead, if is_list { :list } else { :value_block }, depth + 1, edit pass)
-  if starts_with_operator(ahead) { return none }
+  if starts_with_operator(ahead) {
+    pass.starts.truncate(earlier_entries)
+    return none
+  }
+
   input = ahead
   Entry(if is_list { :list } else { :block }, name, children: children)
 }

@@ -1,5 +1,5 @@
 // Writes generated entries as brace-delimited blocks, in every style that the reader accepts, and
-// expects to read the same entries back.
+// expects to read the same entries back, each with its line.
 import ./entries { Entry }
 import ./reader
 
@@ -76,7 +76,9 @@ data Style { indent_by_tabs: Bool, has_semicolon_after_braces: Bool, line_end: L
 
 const here_document = "<<-END\n a = \{ \"\n  END"
 
-type Writer { style: Style, text: Text = "" }
+type Writer { style: Style, text: Text = "", lines: List<Int> = [1] }
+
+fn Writer.start_entry(edit self) { @lines.push(1 + @text.count("\n")) }
 
 fn Writer.margin(self, depth: Int) -> Text {
   if @style.indent_by_tabs { "\t".repeat(depth) } else { "  ".repeat(depth) }
@@ -95,6 +97,7 @@ fn Writer.add_directives(edit self, directives: [Directive], depth: Int) -> List
   for directive in directives {
     @text.add(directive.gap.text)
     @indent(depth)
+    @start_entry()
     @text.add(directive.name.text)
     written.push(@add_body(directive.name.text, directive.body, depth))
   }
@@ -158,6 +161,7 @@ fn Writer.add_value(edit self, name: Str, value: Value, is_item: Bool = true) ->
       @text.add("[")
       for index, item in items {
         if index > 0 { @text.add(", ") }
+        @start_entry()
         children.push(@add_value("", item))
       }
 
@@ -167,6 +171,7 @@ fn Writer.add_value(edit self, name: Str, value: Value, is_item: Bool = true) ->
     :members(members) => {
       @text.add("\{")
       for index, (member, inner) in members {
+        @start_entry()
         @text.add("{member.text} = ")
         children.push(@add_value(member.text, inner))
         @text.add(if index % 2 == 0 { "\n" } else { "," })
@@ -181,5 +186,9 @@ fn Writer.add_value(edit self, name: Str, value: Value, is_item: Bool = true) ->
 test "a file of blocks is read back as it was written" (directives: List<Directive>, style: Style) {
   var file = Writer { style }
   root = Entry(:block, "", children: file.add_directives(directives, 0))
-  expect reader.parse(file.text.replace("\n", style.line_end.text), none) == root
+  saved = file.text.replace("\n", style.line_end.text)
+  expect reader.parse(saved, none) == root
+
+  source = reader.parse_with_lines(saved, none)
+  expect source.root == root and source.lines == file.lines
 }

@@ -1,6 +1,8 @@
 // The tree that a settings file is read into, whatever its format.
 part proofs/entries
 
+import scan
+
 // The JSON library reads no deeper than this, and the functions that walk the tree recurse.
 pub const max_nesting = 10_000
 
@@ -34,6 +36,19 @@ pub fn Entry.new(
 ) -> Entry {
   size = 1 + children.sum(child => child.size)
   Entry { kind, name, value, children, size }
+}
+
+// A file's entries, and the line where each starts, by its number. A line is no part of an Entry,
+// since exact repeats have to be equal.
+pub type Source { pub readonly root: Entry, pub readonly lines: List<Int> }
+  claim @lines.size == @root.size
+
+// `starts` has each entry's offset in the text.
+pub fn Source.new(take root: Entry, text: Str, starts: [Size]) -> Source {
+  require starts.size == root.size
+
+  index = scan.LineIndex(text)
+  Source { root, lines: starts.map(start => index.line_at(start)) }
 }
 
 // An entry and where it is. `number` counts entries in the file's order, from 0 for the file as a

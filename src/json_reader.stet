@@ -2,10 +2,13 @@
 import json
 import scan
 import ./block_words { skip_quoted }
-import ./entries { Entry, max_nesting }
+import ./entries { Entry, Source, max_nesting }
 
 const bare_name_bytes = ascii_set_where(c => c.is_letter() or c.is_digit() or "_-./$".has(c))
 const openers = ascii_set("#/\"")
+const punctuation = ascii_set("[\{,/\"")
+const spaces = ascii_set(" \t\r\n")
+const comment_ends = ascii_set("\r\n")
 
 // Settings files often have comments and trailing commas. A repeated name is something that the
 // administrator would want to see, so it's kept.
@@ -24,6 +27,45 @@ pub fn parse(file: Str) -> Entry {
   }
 
   to_entry("", document.root())
+}
+
+pub fn parse_with_lines(file: Str) -> Source {
+  root = parse(file)
+  text = without_hash_comments(file)
+  Source(root, text, entry_starts(text))
+}
+
+// The library doesn't say where a value was. In valid JSON, an entry starts after each opening
+// bracket and each comma, unless a closing bracket comes next.
+fn entry_starts(text: Str) -> List<Size> {
+  var input = scan.new(text), starts: List<Size> = [0]
+  loop {
+    _ = input.eat_until_one_of(punctuation)
+    match input.peek_byte() else return starts {
+      '/' => skip_gap(edit input)
+      '"' => _ = skip_quoted(edit input, may_span_lines: false)
+      else => {
+        _ = input.next()
+        skip_gap(edit input)
+        if input.peek_byte() is not some(']' | '}') { starts.push(input.offset()) }
+      }
+    }
+  }
+}
+
+// Skips spaces and comments as the library does, which ends a `//` comment at a CR too.
+fn skip_gap(edit input: scan.Scanner) {
+  loop {
+    input.skip_while(spaces)
+    if input.eat("//") {
+      _ = input.eat_until_one_of(comment_ends)
+    } else if input.eat("/*") {
+      _ = input.eat_until_text("*/")
+      _ = input.eat("*/")
+    } else {
+      return
+    }
+  }
 }
 
 // The library only knows `//` and `/*`. Everything else keeps its line and column.

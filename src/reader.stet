@@ -4,7 +4,7 @@ part proofs/reader
 import scan
 import ./block_reader
 import ./block_words { skip_gap }
-import ./entries { Entry }
+import ./entries { Entry, Source }
 import ./json_reader
 
 const section_bytes = ascii_set_where(c => c.is_letter() or "_-".has(c))
@@ -14,18 +14,36 @@ pub type Format = json | blocks
 pub data LooksLikeUtf16 {}
 
 pub fn parse(bytes: [u8], format: Format?) -> Entry {
-  // UTF-16 starts with a byte-order mark, or else has a zero in its first character.
-  claim (fails LooksLikeUtf16)
-    == (bytes is [0xff, 0xfe, ..] | [0xfe, 0xff, ..] | [0, ..] | [_, 0, ..])
+  claim (fails LooksLikeUtf16) == starts_like_utf16(bytes)
 
-  start = bytes.first_items(2)
-  if start.has(0) or start is [0xff, 0xfe] | [0xfe, 0xff] { fail LooksLikeUtf16 {} }
-  decoded = decode(bytes)
-  text = with_lf_line_ends(decoded.trim_prefix("\u{feff}"))
+  text = text_of(bytes)
   match format else guess_format(text) {
     :json => json_reader.parse(text)
     :blocks => block_reader.parse(text)
   }
+}
+
+// The same as `parse`, but it takes the time to find each entry's line.
+pub fn parse_with_lines(bytes: [u8], format: Format?) -> Source {
+  claim (fails LooksLikeUtf16) == starts_like_utf16(bytes)
+
+  text = text_of(bytes)
+  match format else guess_format(text) {
+    :json => json_reader.parse_with_lines(text)
+    :blocks => block_reader.parse_with_lines(text)
+  }
+}
+
+// UTF-16 starts with a byte-order mark, or else has a zero in its first character.
+pub spec fn starts_like_utf16(bytes: [u8]) -> Bool {
+  bytes is [0xff, 0xfe, ..] | [0xfe, 0xff, ..] | [0, ..] | [_, 0, ..]
+}
+
+fn text_of(bytes: [u8]) -> Text {
+  start = bytes.first_items(2)
+  if start.has(0) or start is [0xff, 0xfe] | [0xfe, 0xff] { fail LooksLikeUtf16 {} }
+  decoded = decode(bytes)
+  with_lf_line_ends(decoded.trim_prefix("\u{feff}"))
 }
 
 // Old settings files are often in Latin-1, or partly so. Each byte that isn't part of valid UTF-8

@@ -25,6 +25,29 @@ test "comments don't change what a JSON file holds" (
   expect parse(commented, none) == parse(tokens.join(""), :json)
 }
 
+// A ^ marks each token that starts an entry.
+const marked_json = `{ ^"a,[" : [ ^1 , ^[ ] , ^"\"{//" , ^{ ^"/*\\" : null , } , ] , ^"#" : { } }`
+
+test "a JSON entry has the line of its first token" (gaps: List<List<Gap>>) {
+  var text = "", lines: List<Int> = [1]
+  for index, token in marked_json.words().list() {
+    if not gaps.is_empty() { text.add(gaps_text(gaps[index % gaps.size])) }
+    if token.starts_with("^") { lines.push(1 + text.count("\n")) }
+    text.add(token.trim_prefix("^"))
+  }
+
+  source = parse_with_lines(text, none)
+  expect source.lines == lines and source.root == parse(text, none)
+}
+
+test "a lone CR ends JSON's // comment, but isn't counted as a line" {
+  expect parse_with_lines("[1, // a\r2,\n3]", none).lines == [1, 1, 1, 2]
+}
+
+test "brackets that turn out to be an expression leave no lines behind" {
+  expect parse_with_lines("a = [\n1,\n2][0]\nb = 1", none).lines == [1, 1, 4]
+}
+
 // These are the parts of both formats that care where a line ends. Many mixtures are mistakes.
 table Piece | text: Str {
   line_end  | "\n"
@@ -62,6 +85,14 @@ test "a file has the same entries, or the same mistake, with any line ends" (
 
   // Two editors may have left a mixture.
   expect outcome("\r\n" + text, format) == outcome("\n" + text.replace("\n", "\r\n"), format)
+}
+
+test "any file that's read has a line for each entry" (pieces: List<Piece>, format: Format?) {
+  (open, close) = each(("", ""), ("[\n", "]"))
+  text = open + pieces.map(piece => piece.text).join(each("", "\r")) + close
+  root = outcome(text, format).0 else return
+  source = parse_with_lines(text, format)
+  expect source.root == root and source.lines.is_sorted()
 }
 
 type HighByte = u8 where it >= 0x80
