@@ -4,21 +4,12 @@ import ./folds { Fold, Label }
 import ./long_values
 import ./notes
 import ./plan { Plan, Section }
+import ./row_text { min_rows_for_heading }
 import ./screen {
-  Dimensions, Extent, Screen, TooNarrow, ellipsis, fit, fit_end, fits, plain_text_fits, printable,
-  width, widths_add_up,
+  Dimensions, Extent, Screen, TooNarrow, ellipsis, fit, fit_end, fits, plain_text_fits, width,
 }
 import ./summaries
 import ./wording
-
-// With fewer rows than this, the heading's row is better spent on an entry.
-const min_rows_for_heading = 5
-
-// With fewer columns than this, a fold is written as `+12 @3` and not as `[12 hidden @3]`.
-const min_columns_for_words = 60
-
-// A note that would be cut to less than this is left out.
-const min_note_columns = 8
 
 // The count and the label of any fold fit in this many.
 const ample_columns = 80
@@ -139,10 +130,9 @@ fn alike_mark(section: Section, rank: Int) -> Text {
 
 // Returns the row that shows an entry with all that's in it, if that leaves room for its mark.
 fn whole_row(section: Section, rank: Int, mark: Str, columns: Int) -> Text? {
-  // A character has at most four bytes.
-  text = try wording.whole(section.ranking.siblings[rank].place, columns.saturating_mul(4))
-  row = printable(indent(section) + text)
-  if width(row) + mark.size <= columns { row } else { none }
+  margin = indent(section)
+  margin
+    + try row_text.whole(section.ranking.siblings[rank].place, margin.size + mark.size, columns)
 }
 
 // `entries` counts those that the rows show, and those that their folds say they hide.
@@ -170,13 +160,7 @@ fn Page.add_note(edit self, remarks: [Text]) {
   // It never cuts a count or a label.
   claim every at, row in old @rows { @rows[at].starts_with(row) }
 
-  edit row = @rows[@rows.size - 1]
-  room = @columns - width(row) - " # ".size
-  if not remarks.is_empty() and room >= min_note_columns {
-    note = fit(remarks.join("; "), room)
-    proof plain_text_fits(" # ")
-    row.add(" # {note}")
-  }
+  row_text.add_note(edit @rows[@rows.size - 1], remarks, @columns)
 }
 
 fn Page.add_section(edit self, edit layout: Plan, section: Section) {
@@ -257,16 +241,13 @@ fn Page.add_sibling(edit self, section: Section, rank: Int, is_open: Bool) {
   @add_note(notes.on_sibling(section.ranking, rank, is_folded))
 }
 
-// A value that has to be cut gets a label too, unless that would take over half of the row.
 fn Page.add_value(edit self, text: Str, label: Label) {
-  tag = long_values.tag(label)
-  if width(printable(text)) <= @columns or 2 * tag.size > @columns { return @add_text(text) }
+  tag = row_text.cut_tag(text, label, 0, @columns) else return @add_text(text)
   start = fit(text, @columns - tag.size)
   proof plain_text_fits(tag)
   @rows.push(start + tag)
 }
 
-// The title is cut to make room for the count and the label.
 fn Page.add_fold(edit self, title: Str, fold: Fold) {
   proved require fold.is_true_of(@root)
   claim if @columns >= ample_columns { succeeds }
@@ -277,21 +258,14 @@ fn Page.add_fold(edit self, title: Str, fold: Fold) {
         or row.ends_with("+{fold.hidden} {fold.label.text()}"))
   }
 
-  tag = if @columns >= min_columns_for_words {
-    "[{fold.hidden} hidden {fold.label.text()}]"
-  } else {
-    "+{fold.hidden} {fold.label.text()}"
-  }
+  tag = row_text.fold_tag(fold.hidden, fold.label.text(), @columns)
 
   // A short tag has three numbers, none of them above the file's size, and four other characters.
   if tag.size > @columns {
     fail TooNarrow { enough_columns: 3 * "{@root.size}".size + 4 }
   }
 
-  start = fit(title, @columns - tag.size - 1)
-  proof plain_text_fits(" {tag}")
-  proof widths_add_up(start, " {tag}")
-  @rows.push(if start.is_empty() { tag } else { "{start} {tag}" })
+  @rows.push(row_text.folded(title, tag, @columns))
   @entries += fold.hidden
   @has_folds = true
 }
