@@ -12,6 +12,12 @@ pub fn title(place: Place) -> Text {
   if entry.value.is_empty() { name(place) } else { name(place) + separator(entry) + entry.value }
 }
 
+// Returns a title without its position in a list, which is what a search looks at.
+pub fn own_text(entry: Entry) -> Text {
+  has_both = not entry.name.is_empty() and not entry.value.is_empty()
+  "{entry.name}{if has_both { separator(entry) } else { "" }}{entry.value}"
+}
+
 fn separator(entry: Entry) -> Str {
   if entry.name.is_empty() or entry.kind is :statement | :block { " " } else { ": " }
 }
