@@ -1,4 +1,7 @@
-// Finds the entries that a search matches.
+// Finds the entries that a search matches, and decides in what order they get a row.
+//
+// As with siblings, the order doesn't depend on the size of the screen, so a label can name the
+// matches that are left by how many it skips.
 import ./entries { Entry, Place }
 import ./folds { Label }
 import ./ranking { rank }
@@ -6,8 +9,9 @@ import ./screen { printable }
 import ./shapes { Shape, Shapes }
 import ./wording
 
-// `parent` is the number of the entry that it's in, and `text` is its own text.
-pub data Match { place: Place, parent: Int, text: Text, shape: Shape }
+// `parent` is the number of the entry that it's in. `text` is its own text, and `copies` counts the
+// matches that have it.
+pub data Match { place: Place, parent: Int, text: Text, shape: Shape, copies: Int = 1 }
 
 // Returns the matches in the part that a label names, in the file's order, or none if the file has
 // no such part.
@@ -26,6 +30,12 @@ pub fn find(root: Entry, part: Label, wanted: Str) -> List<Match>? {
     for child in try folded_children(top, part.skipped, finder.shapes) {
       finder.add_matches(child, top.number, edit found)
     }
+  }
+
+  var counts = Map<Text, Int>()
+  for each in found { counts.increment(each.text) }
+  for edit each in found {
+    each.copies = counts.get(each.text) else panic("it was just counted")
   }
 
   found
@@ -53,4 +63,34 @@ fn Finder.add_matches(self, place: Place, parent: Int, edit found: List<Match>) 
   }
 
   for child in place.children() { @add_matches(child, place.number, edit found) }
+}
+
+// Takes matches in the file's order, and returns them in the order that they get rows: an example
+// of each shape, then one of each other text, and then the repeats. The sorts keep ties as they
+// are.
+pub fn in_order(take found: List<Match>) -> List<Match> {
+  from found
+
+  var examples = List<Match>(), others = List<Match>(), counts = Map<Shape, Int>()
+  for each in take found {
+    is_first = not counts.has(each.shape)
+    counts.increment(each.shape)
+    if is_first { examples.push(each) } else { others.push(each) }
+  }
+
+  examples.sort_by_int(example => counts.get(example.shape) else panic("it was just counted"))
+  rest = new_texts_first(others, Set.of(examples.map(example => copy example.text)))
+  examples + rest
+}
+
+fn new_texts_first(take found: List<Match>, take seen: Set<Text>) -> List<Match> {
+  from found
+
+  var firsts = List<Match>(), repeats = List<Match>()
+  for each in take found {
+    if seen.add(each.text) { firsts.push(each) } else { repeats.push(each) }
+  }
+
+  firsts.sort_by_int(first => first.copies)
+  firsts + repeats
 }

@@ -36,3 +36,23 @@ test "an empty container is an entry, but the file isn't" {
   expect found_in("", "a") == []
   expect find(reader.parse(`"a"`, :json), Label { number: 0 }, "a")?.size == 0
 }
+
+fn numbers_in_order(file: Str, wanted: Str) -> List<Int> {
+  root = reader.parse(file, none)
+  found = find(root, Label { number: 0 }, wanted) else panic("every file has @0")
+  in_order(found).map(each => each.place.number)
+}
+
+test "shapes come first, then new texts, each rarest first, and then repeats" {
+  expect numbers_in_order("a x1; a x2; a x1; a x2; a x3; a x4; b x1; b x1; c x1; d x1;", "x")
+    == [9, 10, 7, 1, 5, 6, 2, 3, 4, 8]
+}
+
+test "a shape is the same in any parent" {
+  expect numbers_in_order("p \{ a x1; } q \{ a x2; b x; }", "x") == [5, 2, 4]
+}
+
+test "a text isn't new if a later match with it is a shape's example" {
+  expect numbers_in_order("x 1 \{ a; } x 2 \{ a; } x 2 \{ b; } x 3 \{ a; } x 3 \{ a; }", "x")
+    == [5, 1, 7, 3, 9]
+}
