@@ -39,6 +39,28 @@ test "a label is read back as it was written" (number: Size, skipped: Size) {
 
 expect Label.parse(each("", "@", "@-1", "@1+", "@1+2+3", "x", "@99999999999999999999")) is none
 
+// Names the matches in a part of the file. It's written as the part's label at first, and as
+// @12+3/20 once twenty matches have been `shown`.
+pub data SearchLabel { part: Label, shown: Size? }
+
+pub fn SearchLabel.text(self) -> Text {
+  if @shown is some(shown) { "{@part.text()}/{shown}" } else { @part.text() }
+}
+
+pub fn SearchLabel.parse(text: Str) -> SearchLabel? {
+  (start, rest) = text.cut('/')
+  part = try Label.parse(start)
+  digits = rest else return SearchLabel { part, shown: none }
+  SearchLabel { part, shown: try Size.of(try digits.parse_digits(10)) }
+}
+
+test "a search's label is read back as it was written" (number: Size, skipped: Size, shown: Size?) {
+  label = SearchLabel { part: Label { number, skipped }, shown }
+  expect SearchLabel.parse(label.text()) == label
+}
+
+expect SearchLabel.parse(each("/2", "@1/", "@1/-2", "@1/2/3", "@1/2+3")) is none
+
 // `hidden` counts entries at every depth.
 pub type Fold { pub readonly label: Label, pub readonly hidden: Int }
 

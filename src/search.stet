@@ -1,0 +1,123 @@
+// Draws a search. Each match takes one row, and those that don't fit are left in a fold.
+import ./entries { Place, Source }
+import ./folds { Fold, Label, SearchLabel }
+import ./matches { Match }
+import ./overview { UnknownLabel }
+import ./row_text { min_rows_for_heading }
+import ./screen { Dimensions, Extent, Screen, TooNarrow, ellipsis, first_columns, fit }
+import ./wording
+
+// The label skips all of the `total` matches.
+pub data NoMatchesLeft { total: Int }
+
+// `total` counts all the matches, also those of earlier screens.
+pub data Results { screen: Screen, total: Int }
+
+pub fn draw(source: Source, wanted: Str, label: SearchLabel, limits: Dimensions) -> Results {
+  found = matches.find(source.root, label.part, wanted) else fail UnknownLabel {}
+  total = found.size
+  if label.shown is some(shown) and shown >= total { fail NoMatchesLeft { total } }
+  Results { screen: draw_matches(source, matches.in_order(found), label, limits), total }
+}
+
+fn draw_matches(
+  source: Source,
+  ordered: [Match],
+  label: SearchLabel,
+  limits: Dimensions,
+) -> Screen {
+  has_heading = limits.rows >= min_rows_for_heading or ordered.is_empty()
+  rows = limits.rows - Int(has_heading)
+  start = label.shown else 0
+  end = if ordered.size - start <= rows { ordered.size } else { start + rows - 1 }
+
+  var screen = Screen(limits)
+  if has_heading {
+    screen.add(fit(heading(ordered.size - start, label), limits.columns))
+  }
+
+  for row in match_rows(source, ordered[start..end], limits.columns) { screen.add(row) }
+  if end < ordered.size {
+    next = SearchLabel { part: label.part, shown: end }
+    screen.add(fold_row(source, ordered.size - end, next, limits.columns))
+  }
+
+  screen
+}
+
+fn heading(count: Int, label: SearchLabel) -> Text {
+  more: Str = if label.shown is none { "" } else { "more " }
+  count.with_noun("{more}match", "{more}matches")
+}
+
+fn fold_row(source: Source, hidden: Int, next: SearchLabel, columns: Extent) -> Text {
+  tag = row_text.fold_tag(hidden, next.text(), columns)
+  if tag.size > columns { fail too_narrow(source) }
+  row_text.folded("{ellipsis} more matches", tag, columns)
+}
+
+// Returns a row for each match, in the file's order.
+fn match_rows(source: Source, shown: [Match], columns: Extent) -> List<Text> {
+  paths = parents_paths(source, shown, columns)
+  var rows = List<Text>()
+  for found in shown.sorted_by(each => each.place.number) {
+    var row = match_row(source, found, columns), remarks = List<Text>()
+    if found.copies > 1 { remarks.push("x{found.copies}") }
+    if paths.get(found.parent) is some(path) { remarks.push(path) }
+    row_text.add_note(edit row, remarks, columns)
+    rows.push(row)
+  }
+
+  rows
+}
+
+fn match_row(source: Source, found: Match, columns: Extent) -> Text {
+  lead = "{source.lines[found.place.number]} in {Label { number: found.parent }.text()}: "
+  entry = entry_text(found.place, lead.size, columns) else fail too_narrow(source)
+  lead + entry
+}
+
+// Returns none if the columns that are `taken` don't fit, or leave no room for the entry's tag.
+fn entry_text(place: Place, taken: Int, columns: Extent) -> Text? {
+  if row_text.whole(place, taken, columns) is some(whole) { return whole }
+  room = columns - taken
+  if place.entry.size > 1 {
+    fold = Fold.inside(place)
+    tag = row_text.fold_tag(fold.hidden, fold.label.text(), columns)
+    return if tag.size > room { none } else { row_text.folded(wording.title(place), tag, room) }
+  }
+
+  text = wording.leaf(place)
+  tag = row_text.cut_tag(text, Label { number: place.number }, taken, columns) else ""
+  if tag.size > room { none } else { fit(text, room - tag.size) + tag }
+}
+
+// This is enough for `1 in @2:  [cut @3]` and for `+1 @2+3/4`, however large their numbers are.
+fn too_narrow(source: Source) -> TooNarrow {
+  last_line = source.lines[source.root.size - 1]
+  TooNarrow { enough_columns: "{last_line}".size + 4 * "{source.root.size}".size + 13 }
+}
+
+// Returns the path of each match's parent, by its number. The file itself has no path.
+fn parents_paths(source: Source, shown: [Match], columns: Extent) -> Map<Int, Text> {
+  var walk = PathWalk { wanted: Set.of(shown.map(each => each.parent)), columns }
+  walk.visit_children(Place.root(source.root))
+  walk.paths
+}
+
+// One walk serves all the rows, since looking up each parent would pass its siblings every time.
+type PathWalk { wanted: Set<Int>, columns: Extent, path: Text = "", paths: Map<Int, Text> = Map() }
+
+fn PathWalk.visit_children(edit self, parent: Place) {
+  parent_size = @path.size
+  for child in parent.children() {
+    if child.entry.size == 1 { continue }
+    if parent.number > 0 { @path.add(" > ") }
+    @path.add(wording.title(child))
+
+    // A deep path is far longer than any note can show.
+    if @wanted.has(child.number) { @paths[child.number] = first_columns(@path, @columns) }
+    @visit_children(child)
+    @path.truncate(parent_size)
+  }
+}
