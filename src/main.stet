@@ -1,13 +1,14 @@
-// The command: it reads the arguments and the file, and prints the overview.
+// The command: it reads the arguments and the file, and prints the overview or a search.
 import cli
 import io
 import scan
 import system
 import unix { Terminal }
-import ./folds { Label }
+import ./folds { Label, SearchLabel }
 import ./overview
 import ./reader { Format }
-import ./screen { Dimensions, Extent, TooNarrow }
+import ./screen { Dimensions, Extent, Screen, TooNarrow }
+import ./search
 
 // Fits a large JSON or brace-delimited settings file on one screen.
 data Options {
@@ -15,6 +16,7 @@ data Options {
   rows: Extent?,  // the most rows to print (default: the terminal's, less one for the prompt)
   columns: Extent?,  // the widest that a row may be (default: the terminal's)
   open: Text = "@0",  // show just the fold with this label, such as @12 or @12+3
+  find: Text?,  // show the entries that have this text in their name or value, in either case
   format: Format?,  // how to read the file (default: a guess from how it starts)
 }
 
@@ -23,6 +25,7 @@ Options is cli.Cli {
   rows as "-r --rows",
   columns as "-c --columns",
   open as "-o --open LABEL",
+  find as "-f --find TEXT",
   format as "--format"
 }
 
@@ -35,7 +38,8 @@ fn terminal_size() -> Dimensions {
   Dimensions { rows: 23, columns: 80 }
 }
 
-fn run(options: Options) {
+// Returns the exit code.
+fn run(options: Options) -> u8 {
   // The overview is drawn for the size, the label and the file that were asked for, and it's all
   // that's printed.
   claim before overview.draw(_, _, size) {
@@ -48,12 +52,20 @@ fn run(options: Options) {
       and any reader.parse(_, _) returned parsed { identical(parsed, file) }
   }
 
-  claim if succeeds {
+  claim if succeeds and options.find is none {
     any overview.draw(_, _, _) returned page { io.printed() == page.text() }
   }
 
-  label = Label.parse(options.open)
+  label = SearchLabel.parse(options.open)
     else fail Failure { exit_code: 2, message: "--open needs a label, such as @12 or @12+3" }
+
+  if options.find == "" {
+    fail Failure { exit_code: 2, message: "--find needs a text to look for" }
+  }
+
+  if options.find is none and label.shown is not none {
+    fail Failure { exit_code: 2, message: "{label.text()} continues a search, so it needs --find" }
+  }
 
   terminal = terminal_size()
   limits = Dimensions {
@@ -65,28 +77,47 @@ fn run(options: Options) {
     fail Failure { exit_code: 2, message: "{e}" }
   }
 
-  root = reader.parse(bytes, options.format) catch e {
-    message: Text = match e {
-      scan.ParseError(mistake) => "line {mistake.line}, column {mistake.column}: {mistake.message}"
-      reader.LooksLikeUtf16(_) => "this file looks like UTF-16, and should be converted to UTF-8"
+  {
+    if options.find is some(wanted) {
+      results = search.draw(reader.parse_with_lines(bytes, options.format), wanted, label, limits)
+      print(results.screen)
+      if results.total == 0 { return 4 }
+    } else {
+      print(overview.draw(reader.parse(bytes, options.format), label.part, limits))
     }
-
-    fail Failure { exit_code: 1, message }
-  }
-
-  page = overview.draw(root, label, limits) catch e {
-    message: Text = match e {
-      overview.UnknownLabel(_) => "this file has no fold {label.text()}"
-      TooNarrow(narrow) =>
-        "too few columns for a fold's count and label; {narrow.enough_columns} are enough"
+  } catch e {
+    fail match e {
+      scan.ParseError(mistake) => Failure {
+        exit_code: 1,
+        message: "line {mistake.line}, column {mistake.column}: {mistake.message}",
+      }
+      reader.LooksLikeUtf16(_) => Failure {
+        exit_code: 1,
+        message: "this file looks like UTF-16, and should be converted to UTF-8",
+      }
+      overview.UnknownLabel(_) => Failure {
+        exit_code: 2,
+        message: "this file has no fold {label.part.text()}",
+      }
+      search.NoMatchesLeft(skipped) => Failure {
+        exit_code: 2,
+        message: "{label.text()} leaves no matches, since this search has {skipped.total}",
+      }
+      TooNarrow(narrow) => Failure {
+        exit_code: 2,
+        message: "too few columns for {never_cut(options)}; {narrow.enough_columns} are enough",
+      }
+      io.Error(reason) => Failure { exit_code: 3, message: "the output is incomplete: {reason}" }
     }
-
-    fail Failure { exit_code: 2, message }
   }
 
-  io.with_stdout(add => add(page.text())) catch e {
-    fail Failure { exit_code: 3, message: "the output is incomplete: {e}" }
-  }
+  0
+}
+
+fn print(page: Screen) { io.with_stdout(add => add(page.text())) }
+
+fn never_cut(options: Options) -> Text {
+  if options.find is none { "a fold's count and label" } else { "line numbers, counts and labels" }
 }
 
 data Failure { exit_code: u8, message: Text }
@@ -96,6 +127,4 @@ fn main() -> u8 {
   run(options) catch failure {
     return io.report(failure.exit_code, "glance: {system.unquoted_line(failure.message)}")
   }
-
-  0
 }

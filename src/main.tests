@@ -184,3 +184,134 @@ test "Latin-1's control codes are escaped" with scenarios {
       == CommandResult { stdout: "1 entry\na \\u009b2J\n" }
   })
 }
+
+const sites = """
+  # port 8443 is for the shop
+  http \{
+    server \{
+      listen 443;
+      server_name a.example;
+    }
+    server \{
+      listen 443;
+      listen 80;
+      server_name b.example;
+    }
+    server \{
+      listen 443;
+      listen 80;
+      server_name c.example;
+    }
+    server \{
+      listen 8443;
+      server_name Shop.example;
+    }
+  }
+  """
+
+fn success(lines: [Str]) -> CommandResult { CommandResult { stdout: lines.join("\n") + "\n" } }
+
+test "--find shows a match with its line and its place" with scenarios {
+  with_tool(() => {
+    expect run_command("--find shop --rows 10 --columns 80", input: sites)
+      == success(["1 match", "19 in @13: server_name Shop.example # http > server"])
+  })
+}
+
+test "rare matches come first, and a label leads to the rest" with scenarios {
+  with_tool(() => {
+    expect run_command("--find listen -r 3 -c 80", input: sites) == success([
+      "4 in @2: listen 443 # x3; http > server",
+      "18 in @13: listen 8443 # http > server",
+      "... more matches [4 hidden @0/2]",
+    ])
+
+    expect run_command("--find listen --open @0/2 -r 5 -c 80", input: sites) == success([
+      "4 more matches",
+      "8 in @5: listen 443 # x3; http > server",
+      "9 in @5: listen 80 # x2; http > server",
+      "13 in @9: listen 443 # x3; http > server",
+      "14 in @9: listen 80 # x2; http > server",
+    ])
+  })
+}
+
+test "a JSON file is searched, also inside its matches" with scenarios {
+  input = """
+    \{
+      "db": \{"host": "db1", "port": 5432},
+      "jobs": [
+        \{"needs": ["cache",
+                   "DB"]}
+      ],
+      "old_db":
+        null
+    }
+    """
+
+  with_tool(() => {
+    expect run_command("-f db -r 10 -c 80", input: input.replace("\n", "\r\n")) == success([
+      "4 matches",
+      `2 in @0: db: {host: "db1", port: 5432}`,
+      `2 in @1: host: "db1" # db`,
+      `5 in @6: [1] "DB" # jobs > [0] > needs`,
+      "7 in @0: old_db: null",
+    ])
+  })
+}
+
+const hosts = """
+  host pc1 \{ hardware ethernet 00:16:3e:00:00:01; fixed-address 10.0.0.1; }
+  host pc2 \{ hardware ethernet 00:16:3e:00:00:02; fixed-address 10.0.0.2; }
+  host pc3 \{ hardware ethernet 00:16:3e:00:00:03; fixed-address 10.0.0.3; }
+  host pc4 \{ hardware ethernet 00:16:3e:00:00:04; fixed-address 10.0.0.4; filename "pxelinux.0"; }
+  """
+
+test "a match that doesn't fit on its row is folded" with scenarios {
+  with_tool(() => {
+    expect run_command("--find 'host pc' -r 3 -c 40", input: hosts) == success([
+      "1 in @0: host pc1 +2 @1",
+      "4 in @0: host pc4 +3 @10",
+      "... more matches +2 @0/2",
+    ])
+  })
+}
+
+test "--find with --open searches just what that fold hides" with scenarios {
+  with_tool(() => {
+    expect run_command("--find 10.0.0. --open @0+2 -r 10 -c 80", input: hosts) == success([
+      "2 matches",
+      "2 in @4: fixed-address 10.0.0.2 # host pc2",
+      "3 in @7: fixed-address 10.0.0.3 # host pc3",
+    ])
+  })
+}
+
+test "a search with no match says so, and exits with 4" with scenarios {
+  with_tool(() => {
+    expect run_command("--find port -r 3 -c 80", input: sites)
+      == CommandResult { exit_code: 4, stdout: "0 matches\n" }
+  })
+}
+
+test "a search that can't be made prints no rows" with scenarios {
+  cases: List<(Str, Str)> = [
+    ("--find ''", "--find needs a text to look for"),
+    ("--open @0/2", "@0/2 continues a search, so it needs --find"),
+    ("--open @0/0", "@0/0 continues a search, so it needs --find"),
+    ("-f listen -o @0/6", "@0/6 leaves no matches, since this search has 6"),
+    ("-f port -o @0/2", "@0/2 leaves no matches, since this search has 0"),
+    ("-f listen -o @16/2", "this file has no fold @16"),
+    ("-f listen -c 8", "too few columns for line numbers, counts and labels; 23 are enough"),
+  ]
+
+  with_tool(() => {
+    for (options, message) in cases {
+      expect run_command(options, input: sites)
+        == CommandResult { exit_code: 2, stderr: "glance: {message}\n" }
+    }
+
+    expect run_command("-f a", input: "a;\n}")
+      == CommandResult { exit_code: 1, stderr: "glance: line 2, column 1: this } closes nothing\n" }
+  })
+}
