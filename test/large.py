@@ -17,8 +17,9 @@ def save(name, text, encoding="utf-8", newline="\n"):
         file.write(text)
 
 
-def overview(name, rows, columns, label="@0"):
+def overview(name, rows, columns, label="@0", find=None):
     command = [PROGRAM, name, "--rows", str(rows), "--columns", str(columns), "--open", label]
+    command += ["--find", find] if find else []
     output = subprocess.run(command, check=True, stdout=subprocess.PIPE, text=True, timeout=60).stdout
     lines = output.splitlines()
     assert 0 < len(lines) <= rows and max(map(len, lines)) <= columns, output
@@ -91,6 +92,28 @@ def test_deepest():
     assert overview("deep.conf", 24, 80).startswith("9,999 entries")
 
 
+def test_search():
+    count = 1_000_000
+    save("allow.conf", "acl {\n" + "".join(f"allow h{n};\n" for n in range(count)) + "allow_all;\n}\n")
+    assert overview("allow.conf", 5, 80, find="ALLOW").splitlines() == [
+        "1,000,001 matches",
+        "2 in @1: allow h0 # acl",
+        "3 in @1: allow h1 # acl",
+        "1000002 in @1: allow_all # acl",
+        "... more matches [999998 hidden @0/3]",
+    ]
+    assert overview("allow.conf", 2, 80, "@1+2/999998", "allow") == "1000001 in @1: allow h999999 # acl\n"
+
+    # Each row has another parent, and a tall screen mustn't look for them one at a time.
+    save("hosts.json", "[\n" + ",\n".join(['{"on": true}'] * count) + "]")
+    rows = [f"{n + 2} in @{2 * n + 1}: on: true # x{count}; [{n}]" for n in range(count)]
+    assert overview("hosts.json", count + 1, 80, find="on").splitlines() == ["1,000,000 matches"] + rows
+
+    save("deep.conf", "a {\n" * 9999 + "}" * 9999)
+    last = overview("deep.conf", 10_000, 42, find="a").splitlines()[-1]
+    assert last == "9999 in @9998: a {} # x9999; a > a > a ...", last
+
+
 def test_terminal():
     reader, terminal = pty.openpty()
     fcntl.ioctl(terminal, termios.TIOCSWINSZ, struct.pack("HHHH", 10, 50, 0, 0))
@@ -108,4 +131,5 @@ test_json(1_500)  # This is the spec's twenty thousand lines.
 test_blocks()
 test_firewall()
 test_deepest()
+test_search()
 test_terminal()
