@@ -44,6 +44,8 @@ expect Label.parse(each("", "@", "@-1", "@1+", "@1+2+3", "x", "@9999999999999999
 pub data SearchLabel { part: Label, shown: Size? }
 
 pub fn SearchLabel.text(self) -> Text {
+  claim is_plain(result)
+
   if @shown is some(shown) { "{@part.text()}/{shown}" } else { @part.text() }
 }
 

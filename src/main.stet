@@ -56,6 +56,22 @@ fn run(options: Options) -> u8 {
     any overview.draw(_, _, _) returned page { io.printed() == page.text() }
   }
 
+  // The same goes for a search, and for its text.
+  claim before search.draw(_, _, _, size) {
+    size.rows == (options.rows else size.rows)
+      and size.columns == (options.columns else size.columns)
+  }
+
+  claim before search.draw(file, text, opened, _) {
+    options.find == text
+      and SearchLabel.parse(options.open) == opened
+      and any reader.parse_with_lines(_, _) returned parsed { identical(parsed, file) }
+  }
+
+  claim if succeeds and options.find is not none {
+    any search.draw(_, _, _, _) returned found { io.printed() == found.screen.text() }
+  }
+
   label = SearchLabel.parse(options.open)
     else fail Failure { exit_code: 2, message: "--open needs a label, such as @12 or @12+3" }
 

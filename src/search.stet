@@ -4,7 +4,10 @@ import ./folds { Fold, Label, SearchLabel }
 import ./matches { Match }
 import ./overview { UnknownLabel }
 import ./row_text { min_rows_for_heading }
-import ./screen { Dimensions, Extent, Screen, TooNarrow, ellipsis, first_columns, fit }
+import ./screen {
+  Dimensions, Extent, Screen, TooNarrow, ellipsis, first_columns, fit, fits, plain_text_fits,
+  widths_add_up,
+}
 import ./wording
 
 // The label skips all of the `total` matches.
@@ -14,6 +17,8 @@ pub data NoMatchesLeft { total: Int }
 pub data Results { screen: Screen, total: Int }
 
 pub fn draw(source: Source, wanted: Str, label: SearchLabel, limits: Dimensions) -> Results {
+  claim if succeeds { result.screen.limits == limits }
+
   found = matches.find(source.root, label.part, wanted) else fail UnknownLabel {}
   total = found.size
   if label.shown is some(shown) and shown >= total { fail NoMatchesLeft { total } }
@@ -36,7 +41,12 @@ fn draw_matches(
     screen.add(fit(heading(ordered.size - start, label), limits.columns))
   }
 
-  for row in match_rows(source, ordered[start..end], limits.columns) { screen.add(row) }
+  for done, row in match_rows(source, ordered[start..end], limits.columns) {
+    invariant screen.lines.size == Int(has_heading) + done
+
+    screen.add(row)
+  }
+
   if end < ordered.size {
     next = SearchLabel { part: label.part, shown: end }
     screen.add(fold_row(source, ordered.size - end, next, limits.columns))
@@ -58,6 +68,10 @@ fn fold_row(source: Source, hidden: Int, next: SearchLabel, columns: Extent) -> 
 
 // Returns a row for each match, in the file's order.
 fn match_rows(source: Source, shown: [Match], columns: Extent) -> List<Text> {
+  claim if succeeds {
+    result.size == shown.size and every row in result { fits(row, columns) }
+  }
+
   paths = parents_paths(source, shown, columns)
   var rows = List<Text>()
   for found in shown.sorted_by(each => each.place.number) {
@@ -72,13 +86,19 @@ fn match_rows(source: Source, shown: [Match], columns: Extent) -> List<Text> {
 }
 
 fn match_row(source: Source, found: Match, columns: Extent) -> Text {
+  claim if succeeds { fits(result, columns) }
+
   lead = "{source.lines[found.place.number]} in {Label { number: found.parent }.text()}: "
   entry = entry_text(found.place, lead.size, columns) else fail too_narrow(source)
+  proof plain_text_fits(lead)
+  proof widths_add_up(lead, entry)
   lead + entry
 }
 
 // Returns none if the columns that are `taken` don't fit, or leave no room for the entry's tag.
 fn entry_text(place: Place, taken: Int, columns: Extent) -> Text? {
+  claim if result is some(shown) { fits(shown, columns - taken) }
+
   if row_text.whole(place, taken, columns) is some(whole) { return whole }
   room = columns - taken
   if place.entry.size > 1 {
@@ -89,6 +109,7 @@ fn entry_text(place: Place, taken: Int, columns: Extent) -> Text? {
 
   text = wording.leaf(place)
   tag = row_text.cut_tag(text, Label { number: place.number }, taken, columns) else ""
+  proof plain_text_fits(tag)
   if tag.size > room { none } else { fit(text, room - tag.size) + tag }
 }
 
