@@ -56,6 +56,13 @@ pub fn SearchLabel.parse(text: Str) -> SearchLabel? {
   SearchLabel { part, shown: try Size.of(try digits.parse_digits(10)) }
 }
 
+pub proof fn a_search_label_is_read_back(label: SearchLabel) {
+  require label.part.number >= 0
+  claim SearchLabel.parse(label.text()) == label
+
+  a_label_is_read_back(label.part)
+}
+
 test "a search's label is read back as it was written" (number: Size, skipped: Size, shown: Size?) {
   label = SearchLabel { part: Label { number, skipped }, shown }
   expect SearchLabel.parse(label.text()) == label

@@ -70,9 +70,21 @@ fn Finder.add_matches(self, place: Place, parent: Int, edit found: List<Match>) 
 // are.
 pub fn in_order(take found: List<Match>) -> List<Match> {
   from found
+  claim is_permutation(result, old found)
+
+  // However many are shown, if a unique shape is left out then no shape is shown twice.
+  claim every at, unique in result {
+    if count_shape(result, unique.shape) == 1 {
+      every shape: Shape { count_shape(result[..at], shape) <= 1 }
+    }
+  }
 
   var examples = List<Match>(), others = List<Match>(), counts = Map<Shape, Int>()
-  for each in take found {
+  for at, each in take found {
+    invariant is_permutation(examples + others, (old found)[..at])
+    invariant every shape: Shape { count_shape(examples, shape) == Int(counts.has(shape)) }
+    invariant every other in others { counts.has(other.shape) }
+
     is_first = not counts.has(each.shape)
     counts.increment(each.shape)
     if is_first { examples.push(each) } else { others.push(each) }
@@ -80,14 +92,33 @@ pub fn in_order(take found: List<Match>) -> List<Match> {
 
   examples.sort_by_int(example => counts.get(example.shape) else panic("it was just counted"))
   rest = new_texts_first(others, Set.of(examples.map(example => copy example.text)))
+  proof examples_come_first(examples, rest)
   examples + rest
+}
+
+pub spec fn count_shape(found: [Match], shape: Shape) -> Int {
+  found.count(each => each.shape == shape)
+}
+
+// A match with a unique shape isn't among the rest, so only examples come before it.
+proof fn examples_come_first(examples: [Match], rest: [Match]) {
+  require every shape: Shape { count_shape(examples, shape) <= 1 }
+  require every other in rest { count_shape(examples, other.shape) == 1 }
+  claim every at, unique in examples + rest {
+    if count_shape(examples + rest, unique.shape) == 1 {
+      every shape: Shape { count_shape((examples + rest)[..at], shape) <= 1 }
+    }
+  }
 }
 
 fn new_texts_first(take found: List<Match>, take seen: Set<Text>) -> List<Match> {
   from found
+  claim is_permutation(result, old found)
 
   var firsts = List<Match>(), repeats = List<Match>()
-  for each in take found {
+  for at, each in take found {
+    invariant is_permutation(firsts + repeats, (old found)[..at])
+
     if seen.add(each.text) { firsts.push(each) } else { repeats.push(each) }
   }
 

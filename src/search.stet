@@ -5,8 +5,8 @@ import ./matches { Match }
 import ./overview { UnknownLabel }
 import ./row_text { min_rows_for_heading }
 import ./screen {
-  Dimensions, Extent, Screen, TooNarrow, ellipsis, first_columns, fit, fits, plain_text_fits,
-  widths_add_up,
+  Dimensions, Extent, Screen, TooNarrow, ellipsis, first_columns, fit, fits, is_plain,
+  plain_text_fits, widths_add_up,
 }
 import ./wording
 
@@ -18,6 +18,23 @@ pub data Results { screen: Screen, total: Int }
 
 pub fn draw(source: Source, wanted: Str, label: SearchLabel, limits: Dimensions) -> Results {
   claim if succeeds { result.screen.limits == limits }
+
+  // Every screen of a search is drawn from the same list, whatever its size and however many
+  // matches its label skips.
+  claim if succeeds {
+    any draw_matches(_, ordered, opened, _) returned drawn {
+      matches.find(source.root, label.part, wanted) is some(all)
+        and identical(ordered, matches.in_order(all))
+        and opened == label
+        and identical(drawn, result.screen)
+    }
+  }
+
+  // A label that leaves a match is only refused for a screen that's too narrow.
+  claim if matches.find(source.root, label.part, wanted) is some(all)
+      and (label.shown else 0) < all.size {
+    succeeds or fails TooNarrow
+  }
 
   found = matches.find(source.root, label.part, wanted) else fail UnknownLabel {}
   total = found.size
@@ -31,6 +48,23 @@ fn draw_matches(
   label: SearchLabel,
   limits: Dimensions,
 ) -> Screen {
+  // Below its heading, the screen has rows for the next matches, and a fold for any that are left.
+  // With two rows or more, it always gets further.
+  claim if succeeds {
+    any match_rows(_, shown, _) returned drawn {
+      skipped = label.shown else 0
+      seen = skipped + shown.size
+      body = result.lines[Int(limits.rows >= 5 or ordered.is_empty())..]
+      identical(shown, ordered[skipped..seen])
+        and body.size == shown.size + Int(seen < ordered.size)
+        and body[..shown.size] == drawn
+        and if seen < ordered.size {
+          ends_with_fold(body[shown.size], ordered.size - seen, label.part, seen)
+            and (seen > skipped or limits.rows == 1)
+        }
+    }
+  }
+
   has_heading = limits.rows >= min_rows_for_heading or ordered.is_empty()
   rows = limits.rows - Int(has_heading)
   start = label.shown else 0
@@ -55,12 +89,19 @@ fn draw_matches(
   screen
 }
 
+spec fn ends_with_fold(row: [u8], hidden: Int, part: Label, seen: Int) -> Bool {
+  row.ends_with("[{hidden} hidden {part.text()}/{seen}]")
+    or row.ends_with("+{hidden} {part.text()}/{seen}")
+}
+
 fn heading(count: Int, label: SearchLabel) -> Text {
   more: Str = if label.shown is none { "" } else { "more " }
   count.with_noun("{more}match", "{more}matches")
 }
 
 fn fold_row(source: Source, hidden: Int, next: SearchLabel, columns: Extent) -> Text {
+  claim if succeeds and next.shown is some(seen) { ends_with_fold(result, hidden, next.part, seen) }
+
   tag = row_text.fold_tag(hidden, next.text(), columns)
   if tag.size > columns { fail too_narrow(source) }
   row_text.folded("{ellipsis} more matches", tag, columns)
@@ -72,9 +113,13 @@ fn match_rows(source: Source, shown: [Match], columns: Extent) -> List<Text> {
     result.size == shown.size and every row in result { fits(row, columns) }
   }
 
+  claim if succeeds {
+    every at, found in in_file_order(shown) { result[at].starts_with(lead_of(source, found)) }
+  }
+
   paths = parents_paths(source, shown, columns)
   var rows = List<Text>()
-  for found in shown.sorted_by(each => each.place.number) {
+  for found in in_file_order(shown) {
     var row = match_row(source, found, columns), remarks = List<Text>()
     if found.copies > 1 { remarks.push("x{found.copies}") }
     if paths.get(found.parent) is some(path) { remarks.push(path) }
@@ -85,10 +130,25 @@ fn match_rows(source: Source, shown: [Match], columns: Extent) -> List<Text> {
   rows
 }
 
-fn match_row(source: Source, found: Match, columns: Extent) -> Text {
-  claim if succeeds { fits(result, columns) }
+fn in_file_order(shown: [Match]) -> List<Match> {
+  from shown
+  claim is_permutation(result, shown)
 
-  lead = "{source.lines[found.place.number]} in {Label { number: found.parent }.text()}: "
+  shown.sorted_by(each => each.place.number)
+}
+
+fn lead_of(source: Source, found: Match) -> Text {
+  claim is_plain(result)
+
+  "{source.lines[found.place.number]} in {Label { number: found.parent }.text()}: "
+}
+
+fn match_row(source: Source, found: Match, columns: Extent) -> Text {
+  claim if succeeds {
+    fits(result, columns) and result.starts_with(lead_of(source, found))
+  }
+
+  lead = lead_of(source, found)
   entry = entry_text(found.place, lead.size, columns) else fail too_narrow(source)
   proof plain_text_fits(lead)
   proof widths_add_up(lead, entry)
