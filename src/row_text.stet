@@ -42,9 +42,7 @@ pub fn folded(title: Str, tag: Str, columns: Int) -> Text {
   claim fits(result, columns) and result.ends_with(tag)
 
   start = fit(title, columns - tag.size - 1)
-  proof plain_text_fits(tag)
   proof plain_text_fits(" {tag}")
-  proof widths_add_up(start, " {tag}")
   if start.is_empty() { tag } else { "{start} {tag}" }
 }
 

@@ -151,7 +151,6 @@ fn match_row(source: Source, found: Match, columns: Extent) -> Text {
   lead = lead_of(source, found)
   entry = entry_text(found.place, lead.size, columns) else fail too_narrow(source)
   proof plain_text_fits(lead)
-  proof widths_add_up(lead, entry)
   lead + entry
 }
 
