@@ -63,6 +63,7 @@
 - Each byte that isn't part of valid UTF-8 is read as its Latin-1 character.
 - In both formats CR LF is read as LF everywhere, and so is CR in a file that has no LF. Errors count
   those lines. Any other CR ends no line: it's a space between words, and is kept inside a value.
+  In JSON it does end a `//` comment.
 - A file is JSON if it starts with `[`, `{"` or `{}`, apart from spaces and comments, but not if it
   starts with a `[section]`. JSON may have `#`, `//` and `/*` comments, trailing commas and repeated
   names.

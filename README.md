@@ -31,7 +31,7 @@ location / {expires 1d}
 With no file it reads standard input. With no `--rows` or `--columns` it uses the terminal's size,
 less a row for the prompt, or 23 by 80 if the output isn't a terminal. `--format json` or
 `--format blocks` overrides its guess. It exits with 1 for a mistake in the file, with 2 for a bad
-option, label or path, and with 3 if output was lost.
+option, label or path, with 3 if output was lost, and with 4 if a search finds nothing.
 
 Lines may end with LF or CR LF, or with CR if the file has no LF. The file is read as UTF-8, and any
 other byte as Latin-1. A file that looks like UTF-16 is refused with exit code 1, so convert it first.
@@ -53,6 +53,30 @@ other byte as Latin-1. A file that looks like UTF-16 is refused with exit code 1
 A label works at any screen size, but only for the same file. After an edit it may name another
 part, so take labels from a new overview.
 
+## Finding a setting
+
+`--find TEXT` (`-f`) shows the entries that have TEXT in their own name and value, at any depth. It
+ignores the case of A to Z, has no patterns and skips comments. Write TEXT as the overview would, as
+in `listen 443` or `port: 80`, and join one that starts with a dash, as in `--find=-Xmx`.
+
+```
+$ tmp/glance examples/sites.conf --find listen --rows 5 --columns 80
+40 matches
+5 in @4: listen 443 # x39; http > server
+6 in @10: listen 443 # x39; http > server
+22 in @106: listen 8443 # http > server
+... more matches [37 hidden @0/3]
+```
+
+| You see | It means |
+|-|-|
+| `22 in @106:` | The entry starts on line 22, and `--open @106` shows the block that it's in. |
+| `# x39; http > server` | 39 matches have just this name and value, and this one is in that block. |
+| `[37 hidden @0/3]` | 37 matches got no row. The same `--find` with `--open @0/3` goes on to them. |
+
+Rare shapes get rows first, and then rare texts. With a label from the overview, as in
+`--find listen --open @2+4`, it searches just what that fold hides.
+
 ## Limits
 
 - All dialects of blocks are read by one syntax. It makes four guesses that can give wrong counts
@@ -70,7 +94,7 @@ part, so take labels from a new overview.
 
 ## What's proved, and what isn't
 
-**Proved,** for any entries that were read, any label and any screen size:
+**Proved of the overview,** for any entries that were read, any label and any screen size:
 - **It fits.** The layout never makes more rows than `--rows`, a row wider than `--columns` or a row
   with a control code, and a run that succeeds prints just those rows. A row's width is the sum of
   its characters' widths. Those come from Unicode's tables, with ambiguous ones taken as one column,
@@ -88,6 +112,17 @@ part, so take labels from a new overview.
   names the same siblings at any screen size. It's never refused as unknown, nor as too narrow with
   80 columns or more. With two rows or more, the plan gives one of those siblings a row. Reading the
   file is only tested.
+
+**Proved of a search,** for the matches that were found. Finding them, and their lines, parents,
+shapes and `x3` counts, is only tested. So is the heading's count.
+- **It fits,** as the overview does, has no control codes, and is all that's printed.
+- **No match is lost or repeated.** The matches have one order at any screen size. A screen has a row
+  for each of the next ones, at least one if it has two rows or more, and then a fold if any are
+  left. That fold has their exact count, and a label that's read back as it was printed and goes on
+  from there. The label is only refused if the screen is too narrow.
+- **Unique shapes come first.** No shape comes twice in that order before a match with a unique one.
+- **A row starts with its match's whole line number and its parent's label.** The rest of its words
+  are only tested.
 
 Two things are proved about reading:
 - **Line ends are restored.** If a text with no CR is saved with LF, CR LF or CR, the step that turns
@@ -108,8 +143,10 @@ crashes, such as a failed lookup in the ranking or the notes, are only tested, a
 | Line ends don't change the entries or a mistake's position, and Latin-1 bytes are read as such | src/reader.tests, src/block_syntax.tests |
 | Each row's words, the shapes, and the numbers in "N more", "1 of N alike" and the heading | src/walkthrough.tests, from 2 rows and 40 columns up |
 | Following the labels comes to an end, and reaches every entry once | src/walkthrough.tests, src/rules.tests |
+| Each entry has the line where it starts | src/block_syntax.tests, src/reader.tests |
+| Every screen of a search, of a file or a part, is that of a plain model | src/search_model.tests, from 2 rows and 30 columns up |
 | `[cut @N]` labels lead to all of a long value | src/cut_values.tests |
-| A screen that's too narrow is told a width that's enough | src/rules.tests, src/cut_values.tests |
+| A screen that's too narrow is told a width that's enough | src/rules.tests, src/cut_values.tests, src/search_model.tests |
 | A note's names, ranges and missing items are true, and it shows where long values differ | src/true_notes.tests |
 | One changed setting among many hosts gets a row and a note | src/planted.tests |
 | A note says `lacks` just where the sibling lacks a value that nearly all of its shape have, and such siblings get rows before ordinary ones | src/lacking.tests |
