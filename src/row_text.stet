@@ -3,7 +3,7 @@
 import ./entries { Place }
 import ./folds { Label }
 import ./long_values
-import ./screen { fit, fits, is_plain, plain_text_fits, printable, width, widths_add_up }
+import ./screen { fit, fits, is_plain, plain_text_fits, printable, width }
 import ./wording
 
 // With fewer rows than this, the heading's row is better spent on an entry.

@@ -6,7 +6,7 @@ import ./overview { UnknownLabel }
 import ./row_text { min_rows_for_heading }
 import ./screen {
   Dimensions, Extent, Screen, TooNarrow, ellipsis, first_columns, fit, fits, is_plain,
-  plain_text_fits, widths_add_up,
+  plain_text_fits,
 }
 import ./wording
 
