@@ -139,6 +139,7 @@ fn in_file_order(shown: [Match]) -> List<Match> {
 
 fn lead_of(source: Source, found: Match) -> Text {
   claim is_plain(result)
+  claim result == "{source.lines[found.place.number]} in @{found.parent}: "
 
   "{source.lines[found.place.number]} in {Label { number: found.parent }.text()}: "
 }
