@@ -1,8 +1,7 @@
 # Notes
 
 ## Open questions about the spec
-- **Which end of a match's long path should be cut?** The heading cuts a path's start, and a note is
-  cut at its end. A match's path is in a note, so it loses its end.
+None.
 
 ## Rules that must always hold
 1. The overview never has more rows, or wider rows, than I gave it.
@@ -20,6 +19,9 @@
    more, shows every match just once, with its true line, and nothing else.
 9. A search fits the screen, sends no control codes, and shows a match with a unique shape before a
    second example of another.
+10. Each number in the margin is the true line of its row's entry, and the one that a search gives
+    for it.
+11. A label names the same part of the file with or without line numbers.
 
 ## Other rules
 - An entry is any member, list item, statement or block, at any depth. So a fold's count includes
@@ -92,6 +94,7 @@
   Texts that differ in case are different texts.
 - The heading is `2 matches`, or `2 more matches` for a slash label. It's left out below 5 rows, but
   `0 matches` never is. Both are cut to fit the columns.
+- A match's long path loses its end, like any note. Opening the parent's label shows that end.
 - With one row, several matches can only be shown as a fold, such as `@0/0`.
 - A `[cut @7+30]` label searches all of its entry, as `@7` does.
 - An empty TEXT, a slash label that leaves no match (even where there were none), and a slash label
@@ -99,3 +102,17 @@
 - A match's line and its parent's label are never cut, and nor is a fold or a `[cut]` label after
   them. If the columns can't hold them, nothing is printed, and the error gives a width that's enough
   for any search of that file.
+
+## Other rules, for `--line-numbers`
+- A row that shows an entry starts with the line where that entry starts, a space, and then its
+  indentation. A `... more` row has spaces there, and the heading has no margin.
+- Numbers have no commas, and are aligned on the right in as many digits as the line of the file's
+  last entry has, at any depth. With `--open`, they're still the lines of the whole file.
+- When a label opens a single value, the first row has its entry's line and the others have spaces.
+  That goes for a label that starts partway through it too, such as `@7+30`.
+- A file with no entries has no margin, and that includes a JSON file that's one plain value.
+- The margin comes out of `--columns`. A fold's short form, the third for indentation and the half
+  for a `[cut]` label still go by the whole width. A `[cut]` label that can't fit after the margin
+  is left out.
+- The margin is never cut. If it leaves no column for a row, or too few for a fold's count and label,
+  nothing is printed, and the error gives a width that's enough with the margin.
