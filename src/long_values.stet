@@ -1,11 +1,12 @@
 // Shows one value in full, wrapped over several rows. Its label counts characters, not siblings.
 import ./folds { Label }
+import ./line_numbers { Margin }
 import ./screen {
   Dimensions, TooNarrow, first_columns, fits, is_plain, is_printable, printable, width,
 }
 
 // Returns none if the label skips past the end of the text.
-pub fn wrap(text: Str, label: Label, limits: Dimensions) -> List<Text>? {
+pub fn wrap(text: Str, label: Label, limits: Dimensions, margin: Margin) -> List<Text>? {
   claim if succeeds and result is some(rows) { rows.size <= limits.rows }
   claim if succeeds and result is some(rows) {
     every row in rows { fits(row, limits.columns) }
@@ -18,18 +19,20 @@ pub fn wrap(text: Str, label: Label, limits: Dimensions) -> List<Text>? {
 
   // The last row keeps room for the longest label that it could need.
   longest_tag = tag(Label { ..label, skipped: characters })
+  room = limits.columns - margin.width
   var rest = safe[skipped_bytes..], rows = List<Text>()
   proof utf8_chars_cut(safe, skipped_bytes)
   while not rest.is_empty() {
     invariant rows.size < limits.rows or (rows.size == limits.rows and rest.is_empty())
     invariant is_printable(rest) and rest.char_count() <= characters
 
-    is_cut = rows.size == limits.rows - 1 and width(rest) > limits.columns
-    row = first_columns(
-      rest,
-      if is_cut { limits.columns - longest_tag.size } else { limits.columns },
-    )
-    if row.is_empty() { fail TooNarrow { enough_columns: longest_tag.size + 2 } }
+    lead = if rows.is_empty() { margin.for_entry(label.number) } else { margin.blank() }
+    is_cut = rows.size == limits.rows - 1 and width(rest) > room
+    row = first_columns(rest, if is_cut { room - longest_tag.size } else { room })
+    if row.is_empty() {
+      fail TooNarrow { enough_columns: margin.width + longest_tag.size + 2 }
+    }
+
     rest = rest[row.size..]
     if is_cut {
       next_tag = tag(Label { ..label, skipped: characters - rest.char_count() })
@@ -38,11 +41,11 @@ pub fn wrap(text: Str, label: Label, limits: Dimensions) -> List<Text>? {
       }
 
       proof screen.plain_text_fits(next_tag)
-      rows.push(row + next_tag)
+      rows.push(lead + row + next_tag)
       break
     }
 
-    rows.push(row)
+    rows.push(lead + row)
   }
 
   rows

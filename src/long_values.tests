@@ -1,7 +1,8 @@
+import ./line_numbers { no_margin }
 import ./screen { Extent }
 
 fn wrapped(text: Str, skipped: Size, rows: Extent, columns: Extent) -> Text? {
-  (try wrap(text, Label { number: 1, skipped }, Dimensions { rows, columns })).join("|")
+  (try wrap(text, Label { number: 1, skipped }, Dimensions { rows, columns }, no_margin)).join("|")
 }
 
 expect wrapped("ab日本語cd", 0, 9, 5) == "ab日|本語c|d"

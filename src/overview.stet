@@ -1,6 +1,7 @@
 // Draws the overview. A row holds one entry, one fold, or an entry with a fold for what's inside.
 import ./entries { Entry, Place }
 import ./folds { Fold, Label }
+import ./line_numbers { Margin, no_margin }
 import ./long_values
 import ./notes
 import ./plan { Plan, Section }
@@ -11,7 +12,7 @@ import ./screen {
 import ./summaries
 import ./wording
 
-// The count and the label of any fold fit in this many.
+// The count and the label of any fold fit in this many, after any margin.
 const ample_columns = 80
 
 const indent_columns = 2
@@ -21,7 +22,7 @@ const hint = " (to see a fold: --open @LABEL)"
 pub data UnknownLabel {}
 
 // Draws the part of the file that a label names. @0 is all of it.
-pub fn draw(root: Entry, label: Label, limits: Dimensions) -> Screen {
+pub fn draw(root: Entry, label: Label, limits: Dimensions, margin: Margin = no_margin) -> Screen {
   claim if succeeds { result.limits == limits }
 
   // A fold's label is never refused as unknown, and a wide screen can always open it.
@@ -30,12 +31,12 @@ pub fn draw(root: Entry, label: Label, limits: Dimensions) -> Screen {
 
   // The screen has just the rows of the page for this file and label, which account for every
   // entry.
-  claim before container_page(trail, opened, _) {
+  claim before container_page(trail, opened, _, _) {
     identical(trail[0].entry, root) and opened == label
   }
 
   claim if succeeds and label.is_in(root) {
-    any container_page(_, _, _) returned page { result.lines == page.rows }
+    any container_page(_, _, _, _) returned page { result.lines == page.rows }
   }
 
   path = entries.path_to(root, label.number) else fail UnknownLabel {}
@@ -43,9 +44,9 @@ pub fn draw(root: Entry, label: Label, limits: Dimensions) -> Screen {
   is_value = top.entry.children.is_empty() and (path.size > 1 or not top.entry.kind.is_container)
   rows = if is_value {
     text: Text = if path.size == 1 { top.entry.value } else { wording.leaf(top) }
-    long_values.wrap(text, label, limits) else fail UnknownLabel {}
+    long_values.wrap(text, label, limits, margin) else fail UnknownLabel {}
   } else {
-    container_page(path, label, limits).rows
+    container_page(path, label, limits, margin).rows
   }
 
   var screen = Screen(limits)
@@ -54,7 +55,7 @@ pub fn draw(root: Entry, label: Label, limits: Dimensions) -> Screen {
 }
 
 // `path` leads from the root to the container.
-fn container_page(path: [Place], label: Label, limits: Dimensions) -> Page {
+fn container_page(path: [Place], label: Label, limits: Dimensions, margin: Margin) -> Page {
   proved require path.size > 0 and path[path.size - 1].is_in(path[0].entry)
   proved require path[path.size - 1].number == label.number
   claim if succeeds {
@@ -74,13 +75,14 @@ fn container_page(path: [Place], label: Label, limits: Dimensions) -> Page {
 
   root = path[0].entry
   top = path[path.size - 1]
-  var page = Page { root, columns: limits.columns }
+  var page = Page { root, margin, columns: limits.columns }
   if root.size == 1 and label.skipped == 0 {
     page.add_heading(path, label)
     return page
   }
 
   if label.skipped >= top.entry.children.size { fail UnknownLabel {} }
+  if page.room() < 1 { fail page.too_narrow() }
 
   has_heading = limits.rows >= min_rows_for_heading
   var layout = plan.make(
@@ -88,7 +90,7 @@ fn container_page(path: [Place], label: Label, limits: Dimensions) -> Page {
     top,
     label.skipped,
     limits.rows - Int(has_heading),
-    (section, rank) => { can_open(section, rank, limits.columns) },
+    (section, rank) => { can_open(section, rank, limits.columns, margin) },
   )
 
   section = layout.take_section(top) else panic("the top is always opened")
@@ -115,9 +117,9 @@ fn heading(path: [Place], label: Label, count: Int, has_folds: Bool, columns: Ex
 }
 
 // Indentation may take a third of the screen. What's deeper is reached by its label.
-fn can_open(section: Section, rank: Int, columns: Int) -> Bool {
+fn can_open(section: Section, rank: Int, columns: Int, margin: Margin) -> Bool {
   (section.depth + 1) * indent_columns <= columns / 3
-    and whole_row(section, rank, alike_mark(section, rank), columns) is none
+    and whole_row(section, rank, alike_mark(section, rank), columns - margin.width) is none
 }
 
 fn indent(section: Section) -> Text { " ".repeat(section.depth * indent_columns) }
@@ -130,14 +132,15 @@ fn alike_mark(section: Section, rank: Int) -> Text {
 
 // Returns the row that shows an entry with all that's in it, if that leaves room for its mark.
 fn whole_row(section: Section, rank: Int, mark: Str, columns: Int) -> Text? {
-  margin = indent(section)
-  margin
-    + try row_text.whole(section.ranking.siblings[rank].place, margin.size + mark.size, columns)
+  spaces = indent(section)
+  spaces
+    + try row_text.whole(section.ranking.siblings[rank].place, spaces.size + mark.size, columns)
 }
 
 // `entries` counts those that the rows show, and those that their folds say they hide.
 type Page {
   root: read Entry,
+  margin: read Margin,
   columns: Extent,
   rows: List<Text> = [],
   entries: Int = 0,
@@ -145,13 +148,22 @@ type Page {
 }
   claim every row in @rows { fits(row, @columns) }
 
+// The columns that a row has after its margin.
+fn Page.room(self) -> Int { @columns - @margin.width }
+
+// A short tag has three numbers, none of them above the file's size, and four other characters.
+fn Page.too_narrow(self) -> TooNarrow {
+  TooNarrow { enough_columns: @margin.width + 3 * "{@root.size}".size + 4 }
+}
+
 fn Page.add_heading(edit self, path: [Place], label: Label) {
   claim @rows.size == old @rows.size + 1 and @rows[1..] == old @rows
 
   @rows.insert(0, heading(path, label, @entries, @has_folds, @columns))
 }
 
-fn Page.add_text(edit self, text: Str) { @rows.push(fit(text, @columns)) }
+// `lead` is what the row has in the margin.
+fn Page.add_text(edit self, lead: Str, text: Str) { @rows.push(lead + fit(text, @room())) }
 
 // Adds a note to the last row, in the columns that it has left.
 fn Page.add_note(edit self, remarks: [Text]) {
@@ -199,12 +211,12 @@ fn Page.add_folded_siblings(edit self, section: Section) {
   proved require section.ranking.is_of(@root)
 
   // The label starts at the first sibling that isn't shown.
-  claim before Page.add_fold(_, _, fold) {
+  claim before Page.add_fold(_, _, _, fold) {
     fold.label.number == section.ranking.parent.number and fold.label.skipped == section.end
   }
 
   title = "{indent(section)}{ellipsis} {summaries.title(section.ranking, section.end)}"
-  @add_fold(title, Fold.after(section.ranking, section.end))
+  @add_fold(@margin.blank(), title, Fold.after(section.ranking, section.end))
   @add_note(summaries.remarks(section.ranking, section.end))
 }
 
@@ -218,37 +230,39 @@ fn Page.add_sibling(edit self, section: Section, rank: Int, is_open: Bool) {
   }
 
   // A closed container's label is its own, and not that of another with as many entries.
-  claim before Page.add_fold(_, _, fold) {
+  claim before Page.add_fold(_, _, _, fold) {
     fold.label.number == section.ranking.siblings[rank].place.number and fold.label.skipped == 0
   }
 
   place = section.ranking.siblings[rank].place
+  lead = @margin.for_entry(place.number)
   mark: Text = if section.has_fold() { alike_mark(section, rank) } else { "" }
   var is_folded = false
   @entries += 1
   if is_open {
-    @add_text(indent(section) + wording.title(place) + mark)
-  } else if whole_row(section, rank, mark, @columns) is some(row) {
-    @add_text(row + mark)
+    @add_text(lead, indent(section) + wording.title(place) + mark)
+  } else if whole_row(section, rank, mark, @room()) is some(row) {
+    @add_text(lead, row + mark)
     @entries += place.entry.size - 1
   } else if place.entry.size == 1 {
-    @add_value(indent(section) + wording.leaf(place), Label { number: place.number })
+    @add_value(lead, indent(section) + wording.leaf(place), Label { number: place.number })
   } else {
-    @add_fold(indent(section) + wording.title(place) + mark, Fold.inside(place))
+    @add_fold(lead, indent(section) + wording.title(place) + mark, Fold.inside(place))
     is_folded = true
   }
 
   @add_note(notes.on_sibling(section.ranking, rank, is_folded))
 }
 
-fn Page.add_value(edit self, text: Str, label: Label) {
-  tag = row_text.cut_tag(text, label, 0, @columns) else return @add_text(text)
-  start = fit(text, @columns - tag.size)
+fn Page.add_value(edit self, lead: Str, text: Str, label: Label) {
+  tag = row_text.cut_tag(text, label, @margin.width, @columns) else ""
+  if tag.size > @room() { return @add_text(lead, text) }
+  start = fit(text, @room() - tag.size)
   proof plain_text_fits(tag)
-  @rows.push(start + tag)
+  @rows.push(lead + start + tag)
 }
 
-fn Page.add_fold(edit self, title: Str, fold: Fold) {
+fn Page.add_fold(edit self, lead: Str, title: Str, fold: Fold) {
   proved require fold.is_true_of(@root)
   claim if @columns >= ample_columns { succeeds }
   claim if succeeds { @entries == old @entries + fold.hidden }
@@ -259,13 +273,8 @@ fn Page.add_fold(edit self, title: Str, fold: Fold) {
   }
 
   tag = row_text.fold_tag(fold.hidden, fold.label.text(), @columns)
-
-  // A short tag has three numbers, none of them above the file's size, and four other characters.
-  if tag.size > @columns {
-    fail TooNarrow { enough_columns: 3 * "{@root.size}".size + 4 }
-  }
-
-  @rows.push(row_text.folded(title, tag, @columns))
+  if tag.size > @room() { fail @too_narrow() }
+  @rows.push(lead + row_text.folded(title, tag, @room()))
   @entries += fold.hidden
   @has_folds = true
 }

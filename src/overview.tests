@@ -1,5 +1,6 @@
 import ./screen { Extent }
 import ./json_reader
+import ./reader
 
 fn drawn(text: Str, rows: Extent, columns: Extent = 80, open: Str = "@0") -> Text {
   label = Label.parse(open) else panic("the test's label is valid")
@@ -89,4 +90,42 @@ test "an example that just fits on its row is shown whole, like its sibling" {
     [0] \{a: "abcdefgh"}
     [1] \{a: "ijklmnop"}
     """
+}
+
+fn numbered(file: Str, rows: Extent, columns: Extent, open: Str = "@0") -> List<Text> {
+  label = Label.parse(open) else panic("the test's label is valid")
+  source = reader.parse_with_lines(file, none)
+  draw(source.root, label, Dimensions { rows, columns }, Margin.of(source)).lines
+}
+
+test "an entry is opened if the margin leaves no room to show it whole" {
+  file = "a \{\n  b 1;\n  c 2;\n}"
+  expect numbered(file, 4, 14) == ["1 a \{b 1; c 2}"]
+  expect numbered(file, 4, 13) == ["1 a", "2   b 1", "3   c 2"]
+}
+
+test "the heading has all of the columns" {
+  expect numbered(hosts(), 6, 42)[0] == "203 entries (to see a fold: --open @LABEL)"
+}
+
+test "a fold's form goes by the whole width, with the margin" {
+  expect numbered(hosts(), 2, 60)[1].starts_with("1 hosts [201 hidden @2]")
+  expect numbered(hosts(), 2, 59)[1].starts_with("1 hosts +201 @2")
+}
+
+test "a narrow screen never cuts the margin" {
+  expect numbered(hosts(), 2, 9) == ["1 vers...", "1 +201 @2"]
+  expect numbered(hosts(), 2, each(1..9)) fails TooNarrow { enough_columns: 15 }
+  expect numbered("a;", 1, 3) == ["1 a"]
+  expect numbered("a;", 1, 2) fails TooNarrow { enough_columns: 9 }
+}
+
+test "a single value has its line on the first row of each screen" {
+  file = "\n".repeat(11) + "key abcdefghijklmnopqrstuvwxyz;"
+  expect numbered(file, 1, 33) == ["12 key abcdefghijklmnopqrstuvwxyz"]
+  expect numbered(file, 1, 32) == ["12 key abcdefghijklm... [cut @1]"]
+  expect numbered(file, 3, 20, open: "@1") == ["12 key abcdefghijklm", "   nopqrstuvwxyz"]
+  expect numbered(file, 1, 20, open: "@1") == ["12 key a [cut @1+5]"]
+  expect numbered(file, 3, 20, open: "@1+5") == ["12 bcdefghijklmnopqr", "   stuvwxyz"]
+  expect numbered(file, 1, each(1..16), open: "@1") fails TooNarrow { enough_columns: 17 }
 }
