@@ -5,6 +5,7 @@ import scan
 import system
 import unix { Terminal }
 import ./folds { Label, SearchLabel }
+import ./line_numbers { Margin }
 import ./overview
 import ./reader { Format }
 import ./screen { Dimensions, Extent, Screen, TooNarrow }
@@ -17,6 +18,7 @@ data Options {
   columns: Extent?,  // the widest that a row may be (default: the terminal's)
   open: Text = "@0",  // show just the fold with this label, such as @12 or @12+3
   find: Text?,  // show the entries that have this text in their name or value, in either case
+  line_numbers: Bool,  // start each row with its entry's line in the file
   format: Format?,  // how to read the file (default: a guess from how it starts)
 }
 
@@ -26,6 +28,7 @@ Options is cli.Cli {
   columns as "-c --columns",
   open as "-o --open LABEL",
   find as "-f --find TEXT",
+  line_numbers as "-n --line-numbers",
   format as "--format"
 }
 
@@ -42,18 +45,22 @@ fn terminal_size() -> Dimensions {
 fn run(options: Options) -> u8 {
   // The overview is drawn for the size, the label and the file that were asked for, and it's all
   // that's printed.
-  claim before overview.draw(_, _, size) {
+  claim before overview.draw(_, _, size, _) {
     size.rows == (options.rows else size.rows)
       and size.columns == (options.columns else size.columns)
   }
 
-  claim before overview.draw(file, opened, _) {
+  claim before overview.draw(file, opened, _, _) {
     Label.parse(options.open) == opened
-      and any reader.parse(_, _) returned parsed { identical(parsed, file) }
+      and if options.line_numbers {
+        any reader.parse_with_lines(_, _) returned source { identical(source.root, file) }
+      } else {
+        any reader.parse(_, _) returned parsed { identical(parsed, file) }
+      }
   }
 
   claim if succeeds and options.find is none {
-    any overview.draw(_, _, _) returned page { io.printed() == page.text() }
+    any overview.draw(_, _, _, _) returned page { io.printed() == page.text() }
   }
 
   // The same goes for a search, and for its text.
@@ -98,6 +105,9 @@ fn run(options: Options) -> u8 {
       results = search.draw(reader.parse_with_lines(bytes, options.format), wanted, label, limits)
       print(results.screen)
       if results.total == 0 { return 4 }
+    } else if options.line_numbers {
+      source = reader.parse_with_lines(bytes, options.format)
+      print(overview.draw(source.root, label.part, limits, Margin.of(source)))
     } else {
       print(overview.draw(reader.parse(bytes, options.format), label.part, limits))
     }
@@ -133,7 +143,8 @@ fn run(options: Options) -> u8 {
 fn print(page: Screen) { io.with_stdout(add => add(page.text())) }
 
 fn never_cut(options: Options) -> Text {
-  if options.find is none { "a fold's count and label" } else { "line numbers, counts and labels" }
+  has_lines = options.line_numbers or options.find is not none
+  if has_lines { "line numbers, counts and labels" } else { "a fold's count and label" }
 }
 
 data Failure { exit_code: u8, message: Text }

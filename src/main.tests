@@ -315,3 +315,90 @@ test "a search that can't be made prints no rows" with scenarios {
       == CommandResult { exit_code: 1, stderr: "glance: line 2, column 1: this } closes nothing\n" }
   })
 }
+
+const web = """
+  # web
+  user www;
+
+  http \{
+    server \{ listen 80; }
+    server \{ listen 80; }
+    server \{ listen 80; }
+    server \{ listen 80; }
+    server \{ listen 80; }
+    server \{ listen 80; autoindex on; }
+  }
+  """
+
+test "--line-numbers puts a margin before the rows" with scenarios {
+  with_tool(() => {
+    expect run_command("--line-numbers -r 6 -c 80", input: web) == success([
+      "15 entries (to see a fold: --open @LABEL)",
+      " 2 user www",
+      " 4 http",
+      ` 5   server {listen 80} (1 of 5 alike)`,
+      `10   server {listen 80; autoindex on} # +autoindex=on`,
+      "     ... 4 more alike [8 hidden @2+2] # exact repeats",
+    ])
+
+    expect run_command("-n -r 5 -c 80", input: "first 1;{"\n".repeat(1000)}last 2;\n")
+      == success(["2 entries", "   1 first 1", "1001 last 2"])
+  })
+}
+
+test "an opened part has the lines and the margin of the whole file" with scenarios {
+  with_tool(() => {
+    expect run_command("-n -o @2+2 -r 6 -c 80", input: web) == success([
+      "8 more entries in http",
+      ` 6 server {listen 80}`,
+      ` 7 server {listen 80}`,
+      ` 8 server {listen 80}`,
+      ` 9 server {listen 80}`,
+    ])
+
+    expect run_command("-n -o @1 -r 6 -c 80", input: web) == success([" 2 user www"])
+  })
+}
+
+test "a JSON row has the line of its name, or of its value in a list" with scenarios {
+  input = """
+    \{
+      "name":
+        "shop",
+      /* two
+         lines */
+      "ports": [
+        80,
+        443], "tls": true
+
+
+
+    }
+    """
+
+  with_tool(() => {
+    expect run_command("-n -r 10 -c 80", input: input)
+      == success(["5 entries", `2 name: "shop"`, "6 ports: [80, 443]", "8 tls: true"])
+    expect run_command("-n -o @2 -r 4 -c 80", input: input) == success(["7 [0] 80", "8 [1] 443"])
+  })
+}
+
+test "--line-numbers changes nothing in a search, or a file with no entries" with scenarios {
+  with_tool(() => {
+    expect run_command("-n --find user -r 6 -c 80", input: web)
+      == success(["1 match", "2 in @0: user www"])
+    expect run_command("-n -r 6 -c 80", input: "# nothing yet\n") == success(["0 entries"])
+    expect run_command("-n --format json", input: "\n42") == success(["42"])
+  })
+}
+
+test "a screen that's too narrow for the margin is told what's enough" with scenarios {
+  with_tool(() => {
+    expect run_command("in.json -n -r 1 -c 6") == CommandResult {
+      exit_code: 2,
+      stderr: "glance: too few columns for line numbers, counts and labels; 9 are enough\n",
+    }
+
+    expect run_command("in.json -n -r 1 -c 9") == success(["1 a +2 @1"])
+  })
+}
