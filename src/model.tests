@@ -94,6 +94,32 @@ fn value_text(entry: Entry, quote: Str, sign: Str) -> Text {
   if entry.kind is :list { "[{parts.join(", ")}]" } else { "\{{parts.join(", ")}}" }
 }
 
+// Starts each entry two lines below the one before it.
+fn spread_out(parent: Entry, format: Format, is_value: Bool) -> Text {
+  parts = parent.children.map(entry => {
+    is_assigned = is_value or entry.kind is :list
+    name: Text = if entry.name.is_empty() {
+      ""
+    } else if format is :json {
+      "\"{entry.name}\": "
+    } else {
+      entry.name + if is_assigned { " = " } else { " " }
+    }
+
+    inside = spread_out(entry, format, is_assigned)
+    brackets = if entry.kind is :list { "[{inside}]" } else { " \{{inside}}" }
+    "\n\n{name}{entry.value}{if entry.kind.is_container { brackets } else { "" }}"
+  })
+
+  parts.join(if is_value { "," } else { ";" })
+}
+
+// The entry with number n is on line 2n + 1.
+pub fn spread_text(root: Entry, format: Format) -> Text {
+  text = spread_out(root, format, is_value: format is :json)
+  if format is :json { "\{{text}}" } else { text }
+}
+
 pub fn count_entries(entry: Entry) -> Int { 1 + entry.children.sum(count_entries) }
 
 // Returns a text for each child, which is the same for the same shape.

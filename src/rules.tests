@@ -2,6 +2,7 @@
 import json
 import unicode
 import ./folds { Label }
+import ./line_numbers { Margin }
 import ./overview
 import ./reader
 import ./screen { Dimensions, Extent, TooNarrow }
@@ -70,6 +71,29 @@ test "the overview fits the screen, and has no control codes" (
     expect unicode.display_width(line) <= columns
     expect not line.chars.any(c => c.is_unsafe_to_print())
   }
+}
+
+test "the overview fits the screen with a margin too, or says what's enough" (
+  samples: List<Sample>,
+  rows: Rows,
+  columns: Columns,
+  number: u8,
+) {
+  set_time_limit(120s)
+  var file = Writer { allows_text: true }
+  file.add_all(samples, true)
+  source = reader.parse_with_lines("\n".repeat(each(0, 9999)) + file.text, none)
+  margin = Margin.of(source)
+  label = Label { number: number % (file.entries + 1) }
+  var limits = Dimensions { rows, columns }
+  page = overview.draw(source.root, label, limits, margin) catch TooNarrow(e) {
+    expect columns < e.enough_columns <= 20 + margin.width
+    limits.columns = e.enough_columns
+    overview.draw(source.root, label, limits, margin)
+  }
+
+  expect 1 <= page.lines.size <= rows
+  expect page.lines.all(line => unicode.display_width(line) <= limits.columns)
 }
 
 // With one row there's only room for a fold, and with few columns the titles can't be read.

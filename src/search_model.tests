@@ -11,31 +11,6 @@ import ./screen { Dimensions, TooNarrow }
 import ./search
 import ./shapes { Shapes }
 
-// Starts each entry two lines below the one before it.
-fn spread_out(parent: Entry, format: Format, is_value: Bool) -> Text {
-  parts = parent.children.map(entry => {
-    is_assigned = is_value or entry.kind is :list
-    name: Text = if entry.name.is_empty() {
-      ""
-    } else if format is :json {
-      "\"{entry.name}\": "
-    } else {
-      entry.name + if is_assigned { " = " } else { " " }
-    }
-
-    inside = spread_out(entry, format, is_assigned)
-    brackets = if entry.kind is :list { "[{inside}]" } else { " \{{inside}}" }
-    "\n\n{name}{entry.value}{if entry.kind.is_container { brackets } else { "" }}"
-  })
-
-  parts.join(if is_value { "," } else { ";" })
-}
-
-fn saved(root: Entry, format: Format) -> Text {
-  text = spread_out(root, format, is_value: format is :json)
-  if format is :json { "\{{text}}" } else { text }
-}
-
 data Item { entry: Entry, number: Int, index: Int, parent: Int, path: List<Text>, shape: Text }
 
 fn Item.own_text(self) -> Text {
@@ -168,7 +143,7 @@ test "a search of a file shows every match once, in order and with its line" (
 ) {
   set_time_limit(120s)
   root = model.build(samples, format)
-  source = reader.parse_with_lines(saved(root, format), none)
+  source = reader.parse_with_lines(model.spread_text(root, format), none)
   follow_labels(source, wanted.text, "@0", items_in_part(root, 0, 0), terminals)
 }
 
@@ -181,7 +156,7 @@ test "a search of a part shows just the matches in it" (
 ) {
   set_time_limit(120s)
   root = model.build(samples, format)
-  source = reader.parse_with_lines(saved(root, format), none)
+  source = reader.parse_with_lines(model.spread_text(root, format), none)
   number = choice.0 % root.size
   top = try (try entries.path_to(root, number)).last()
   skipped = choice.1 % max(top.entry.children.size, 1)

@@ -2,6 +2,7 @@
 // Each row, and each number on it, has to be what model.tests expects.
 import ./entries { Entry }
 import ./folds { Label }
+import ./line_numbers { Margin, no_margin }
 import ./model { Sample, count_entries, in_full, shapes_inside, title }
 import ./overview
 import ./reader { Format }
@@ -15,7 +16,7 @@ data Terminal { rows: Rows, columns: Columns }
 type Tag = plain | fold(Int, Text) | cut(Text)
 
 // What a row says, apart from its note.
-data Row { depth: Int, text: Text, tag: Tag }
+data Row { margin: Text = "", depth: Int, text: Text, tag: Tag }
 
 fn read_row(line: Str) -> Row {
   depth = (line.size - line.trim_start().size) / 2
@@ -33,6 +34,7 @@ fn Row.says(self, text: Str) -> Bool {
 
 // The children of one container. `unseen` has those that no row has shown yet, on any screen.
 data Siblings {
+  parent_number: Int,
   path: List<Text>,
   entries: List<Entry>,
   shapes: List<Text>,
@@ -40,13 +42,18 @@ data Siblings {
   marked_shapes: Set<Text> = Set(),
 }
 
-fn Siblings.inside(parent: Entry, take path: List<Text>) -> Siblings {
+fn Siblings.inside(parent: Entry, parent_number: Int, take path: List<Text>) -> Siblings {
   Siblings {
+    parent_number,
     path,
     entries: parent.children,
     shapes: shapes_inside(parent),
     unseen: List.filled_by(parent.children.size, index => index),
   }
+}
+
+fn Siblings.number(self, index: Int) -> Int {
+  @parent_number + 1 + @entries[..index].sum(count_entries)
 }
 
 fn Siblings.count_alike(self, index: Int) -> Int { @shapes.count(shape => shape == @shapes[index]) }
@@ -104,28 +111,52 @@ fn Siblings.expect_heading(self, line: Str) {
   }
 }
 
-// Opens each label on the next of its terminals.
-type User { file: Entry, terminals: List<Terminal>, turn: Int = 0 }
+// Opens each label on the next of its terminals, with the next of its margins.
+type User {
+  file: Entry,
+  terminals: List<Terminal>,
+  margins: List<Margin> = [no_margin],
+  turn: Int = 0,
+}
+
+// A file that's shown with line numbers was written by `spread_text`.
+fn line_of(number: Int) -> Int { 2 * number + 1 }
+
+fn User.next_margin_width(self) -> Int {
+  if @margins[@turn % @margins.size] == no_margin { return 0 }
+  "{line_of(count_entries(@file) - 1)} ".size
+}
+
+fn expect_line(margin: Str, number: Int) {
+  expect margin.is_empty() or margin.trim_start() == "{line_of(number)} "
+}
 
 fn User.open(edit self, label: Str) -> List<Text> {
   terminal = @terminals[@turn % @terminals.size]
+  margin = @margins[@turn % @margins.size]
   @turn += 1
   opened = Label.parse(label) else panic("the overview printed a label that can't be read")
   limits = Dimensions { rows: terminal.rows, columns: terminal.columns }
-  overview.draw(@file, opened, limits).text().lines().map(line => copy line)
+  overview.draw(@file, opened, limits, margin).text().lines().map(line => copy line)
 }
 
 fn User.open_fold(edit self, label: Str, take siblings: Siblings) {
   has_heading = @terminals[@turn % @terminals.size].rows >= 5
+  width = @next_margin_width()
   var lines = @open(label)
   if has_heading { siblings.expect_heading(lines.remove(0)) }
-  @read_section(lines.map(line => read_row(line)), siblings, 0)
+  rows = lines.map(line => Row { ..read_row(line[width..]), margin: line[..width] })
+  @read_section(rows, siblings, 0)
 }
 
-fn User.open_value(edit self, label: Str) -> Text {
-  text = @open(label).join("")
+fn User.open_value(edit self, label: Str, number: Int) -> Text {
+  width = @next_margin_width()
+  lines = @open(label)
+  expect_line(lines[0][..width], number)
+  expect lines[1..].all(line => line[..width].is_blank())
+  text = lines.map(line => line[width..]).join("")
   (start, some(next)) = text.cut_text(" [cut ") else return text
-  start + @open_value(next.trim_suffix("]"))
+  start + @open_value(next.trim_suffix("]"), number)
 }
 
 fn User.read_section(edit self, rows: [Row], take siblings: Siblings, depth: Int) {
@@ -139,19 +170,21 @@ fn User.read_section(edit self, rows: [Row], take siblings: Siblings, depth: Int
     )
     index = siblings.see(row, first, is_in_full: inner.is_empty() and row.tag is not :fold(_, _))
     entry = siblings.entries[index]
+    number = siblings.number(index)
+    expect_line(row.margin, number)
     path = siblings.path + [title(entry, index)]
     match row.tag {
       :plain => if inner.is_empty() {
         expect not row.text.ends_with("...")
       } else {
-        @read_section(inner, Siblings.inside(entry, path), depth + 1)
+        @read_section(inner, Siblings.inside(entry, number, path), depth + 1)
       }
       :fold(hidden, label) => {
         expect inner.is_empty() and hidden == count_entries(entry) - 1
-        @open_fold(label, Siblings.inside(entry, path))
+        @open_fold(label, Siblings.inside(entry, number, path))
       }
       :cut(label) => {
-        expect inner.is_empty() and @open_value(label) == in_full(entry, index)
+        expect inner.is_empty() and @open_value(label, number) == in_full(entry, index)
       }
     }
 
@@ -166,6 +199,7 @@ fn User.read_section(edit self, rows: [Row], take siblings: Siblings, depth: Int
   }
 
   expect at == rows.size - 1 and rows[at].says(siblings.fold_title())
+  expect rows[at].margin.is_blank()
   :fold(hidden, label) = rows[at].tag else panic("a fold has no label: {rows[at].text}")
   expect hidden == siblings.unseen_entries()
   @open_fold(label, siblings)
@@ -175,7 +209,7 @@ fn walk_through(samples: [Sample], format: Format, take terminals: List<Terminal
   root = model.build(samples, format)
   if root.children.is_empty() { return }
   var user = User { file: reader.parse(model.file_text(root), none), terminals }
-  user.open_fold("@0", Siblings.inside(root, []))
+  user.open_fold("@0", Siblings.inside(root, 0, []))
 }
 
 test "every row, count and label of a JSON file's overview is right" (
@@ -194,4 +228,20 @@ test "every row, count and label of a block file's overview is right" (
 ) {
   set_time_limit(120s)
   walk_through(samples, :blocks, [first, second])
+}
+
+test "each row has its entry's line, and a label opens the same part with or without it" (
+  samples: List<Sample>,
+  format: Format,
+  first: Terminal,
+  second: Terminal,
+) {
+  set_time_limit(120s)
+  root = model.build(samples, format)
+  if root.children.is_empty() { return }
+  source = reader.parse_with_lines(model.spread_text(root, format), none)
+  margins = each([true, true], [true, false], [false, true])
+    .map(is_numbered => if is_numbered { Margin.of(source) } else { no_margin })
+  var user = User { file: source.root, terminals: [first, second], margins }
+  user.open_fold("@0", Siblings.inside(root, 0, []))
 }
