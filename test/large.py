@@ -17,9 +17,10 @@ def save(name, text, encoding="utf-8", newline="\n"):
         file.write(text)
 
 
-def overview(name, rows, columns, label="@0", find=None):
+def overview(name, rows, columns, label="@0", find=None, line_numbers=False):
     command = [PROGRAM, name, "--rows", str(rows), "--columns", str(columns), "--open", label]
     command += ["--find", find] if find else []
+    command += ["--line-numbers"] if line_numbers else []
     output = subprocess.run(command, check=True, stdout=subprocess.PIPE, text=True, timeout=60).stdout
     lines = output.splitlines()
     assert 0 < len(lines) <= rows and max(map(len, lines)) <= columns, output
@@ -114,6 +115,25 @@ def test_search():
     assert last == "9999 in @9998: a {} # x9999; a > a > a ...", last
 
 
+def test_line_numbers():
+    count = 1_000_000
+    save("allow.conf", "acl {\n" + "allow all;\n" * count + "deny all;\n}\n", newline="\r\n")
+    assert overview("allow.conf", 5, 80, line_numbers=True).splitlines() == [
+        "1,000,002 entries (to see a fold: --open @LABEL)",
+        "      1 acl",
+        "      2   allow all (1 of 1000000 alike)",
+        "1000002   deny all",
+        "          ... 999999 more alike [999999 hidden @1+2] # exact repeats; allow: ...",
+    ]
+
+    save("ports.json", json.dumps(list(range(count)), indent=1))
+    rows = [f"{n + 2:7} [{n}] {n}" for n in range(count)]
+    assert overview("ports.json", count + 1, 80, line_numbers=True).splitlines()[1:] == rows
+
+    save("deep.conf", "a {\n" * 9999 + "}" * 9999)
+    assert overview("deep.conf", 1, 80, "@9998", line_numbers=True) == "9999 a {}\n"
+
+
 def test_terminal():
     reader, terminal = pty.openpty()
     fcntl.ioctl(terminal, termios.TIOCSWINSZ, struct.pack("HHHH", 10, 50, 0, 0))
@@ -132,4 +152,5 @@ test_blocks()
 test_firewall()
 test_deepest()
 test_search()
+test_line_numbers()
 test_terminal()
