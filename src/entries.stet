@@ -40,7 +40,7 @@ pub fn Entry.new(
 
 // A file's entries, and the line where each starts, by its number. A line is no part of an Entry,
 // since exact repeats have to be equal.
-pub type Source { pub readonly root: Entry, pub readonly lines: List<Int> }
+pub type Source { pub readonly root: Entry, pub readonly lines: List<Size> }
   claim @lines.size == @root.size
 
 // `starts` has each entry's offset in the text.

@@ -71,7 +71,7 @@ test "a search's label is read back as it was written" (number: Size, skipped: S
 expect SearchLabel.parse(each("/2", "@1/", "@1/-2", "@1/2/3", "@1/2+3")) is none
 
 // `hidden` counts entries at every depth.
-pub type Fold { pub readonly label: Label, pub readonly hidden: Int }
+pub type Fold { pub readonly label: Label, pub readonly hidden: Size }
 
 // Its label can be opened, and its count is that of the siblings that the label names.
 pub spec fn Fold.is_true_of(self, root: Entry) -> Bool {

@@ -12,6 +12,13 @@ pub fn wrap(text: Str, label: Label, limits: Dimensions, margin: Margin) -> List
     every row in rows { fits(row, limits.columns) }
   }
 
+  // Only the first row has the entry's line.
+  claim if succeeds and result is some(rows) {
+    every at, row in rows {
+      row.starts_with(if at == 0 { margin.for_entry(label.number) } else { margin.blank() })
+    }
+  }
+
   safe = printable(text)
   characters = safe.char_count()
   if label.skipped >= characters { return none }
@@ -37,7 +44,7 @@ pub fn wrap(text: Str, label: Label, limits: Dimensions, margin: Margin) -> List
     if is_cut {
       next_tag = tag(Label { ..label, skipped: characters - rest.char_count() })
       prove next_tag.size <= longest_tag.size by {
-        no_more_digits(characters - rest.char_count(), characters)
+        screen.no_more_digits(characters - rest.char_count(), characters)
       }
 
       proof screen.plain_text_fits(next_tag)
@@ -56,11 +63,4 @@ pub fn tag(label: Label) -> Text {
   claim is_plain(result)
 
   " [cut {label.text()}]"
-}
-
-proof fn no_more_digits(smaller: Int, larger: Int) {
-  require 0 <= smaller <= larger
-  claim decimal(smaller).size <= decimal(larger).size
-
-  if smaller >= 10 { no_more_digits(smaller / 10, larger / 10) }
 }

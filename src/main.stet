@@ -59,6 +59,15 @@ fn run(options: Options) -> u8 {
       }
   }
 
+  // There's a margin just if it was asked for and the file has entries. It has the lines that a
+  // search would use.
+  claim before overview.draw(file, _, _, margin) {
+    (margin.width > 0) == (options.line_numbers and file.size > 1)
+      and if margin.width > 0 {
+        any reader.parse_with_lines(_, _) returned source { margin.lines == source.lines }
+      }
+  }
+
   claim if succeeds and options.find is none {
     any overview.draw(_, _, _, _) returned page { io.printed() == page.text() }
   }

@@ -31,12 +31,18 @@ pub fn draw(root: Entry, label: Label, limits: Dimensions, margin: Margin = no_m
 
   // The screen has just the rows of the page for this file and label, which account for every
   // entry.
-  claim before container_page(trail, opened, _, _) {
-    identical(trail[0].entry, root) and opened == label
+  claim before container_page(trail, opened, _, used) {
+    identical(trail[0].entry, root) and opened == label and used == margin
   }
 
   claim if succeeds and label.is_in(root) {
     any container_page(_, _, _, _) returned page { result.lines == page.rows }
+  }
+
+  // A single value has this margin too, and its rows are all of the screen.
+  claim before long_values.wrap(_, opened, _, used) { opened == label and used == margin }
+  claim if succeeds {
+    every long_values.wrap(_, _, _, _) returned wrapped { wrapped == result.lines }
   }
 
   path = entries.path_to(root, label.number) else fail UnknownLabel {}
@@ -163,7 +169,11 @@ fn Page.add_heading(edit self, path: [Place], label: Label) {
 }
 
 // `lead` is what the row has in the margin.
-fn Page.add_text(edit self, lead: Str, text: Str) { @rows.push(lead + fit(text, @room())) }
+fn Page.add_text(edit self, lead: Str, text: Str) {
+  proved require fits(lead, @margin.width) and @room() >= 0
+
+  @rows.push(lead + fit(text, @room()))
+}
 
 // Adds a note to the last row, in the columns that it has left.
 fn Page.add_note(edit self, remarks: [Text]) {
@@ -177,8 +187,9 @@ fn Page.add_note(edit self, remarks: [Text]) {
 
 fn Page.add_section(edit self, edit layout: Plan, section: Section) {
   proved require section.ranking.is_of(@root) and layout.has_only_whole_sections(@root)
+  proved require @room() >= 0
   claim layout.has_only_whole_sections(@root)
-  claim @columns == old @columns and identical(@root, old @root)
+  claim @columns == old @columns and identical(@root, old @root) and identical(@margin, old @margin)
   claim if @columns >= ample_columns { succeeds }
   claim if succeeds {
     @rows.size + layout.rows() == old @rows.size + (old layout).rows() + section.rows()
@@ -209,6 +220,9 @@ fn Page.add_section(edit self, edit layout: Plan, section: Section) {
 
 fn Page.add_folded_siblings(edit self, section: Section) {
   proved require section.ranking.is_of(@root)
+  claim if succeeds {
+    @rows.last() is some(row) and row.starts_with(@margin.blank())
+  }
 
   // The label starts at the first sibling that isn't shown.
   claim before Page.add_fold(_, _, _, fold) {
@@ -222,11 +236,17 @@ fn Page.add_folded_siblings(edit self, section: Section) {
 
 fn Page.add_sibling(edit self, section: Section, rank: Int, is_open: Bool) {
   proved require section.start <= rank < section.end
-  proved require section.ranking.siblings[rank].place.is_in(@root)
+  proved require section.ranking.siblings[rank].place.is_in(@root) and @room() >= 0
   claim if @columns >= ample_columns { succeeds }
   claim if succeeds { @rows.size == old @rows.size + 1 }
   claim if succeeds {
     @entries == old @entries + if is_open { 1 } else { section.size_at(rank) }
+  }
+
+  // The row starts with all of its own entry's line, however much else is cut.
+  claim if succeeds {
+    @rows.last() is some(row)
+      and row.starts_with(@margin.for_entry(section.ranking.siblings[rank].place.number))
   }
 
   // A closed container's label is its own, and not that of another with as many entries.
@@ -255,6 +275,8 @@ fn Page.add_sibling(edit self, section: Section, rank: Int, is_open: Bool) {
 }
 
 fn Page.add_value(edit self, lead: Str, text: Str, label: Label) {
+  proved require fits(lead, @margin.width) and @room() >= 0
+
   tag = row_text.cut_tag(text, label, @margin.width, @columns) else ""
   if tag.size > @room() { return @add_text(lead, text) }
   start = fit(text, @room() - tag.size)
@@ -263,7 +285,7 @@ fn Page.add_value(edit self, lead: Str, text: Str, label: Label) {
 }
 
 fn Page.add_fold(edit self, lead: Str, title: Str, fold: Fold) {
-  proved require fold.is_true_of(@root)
+  proved require fold.is_true_of(@root) and fits(lead, @margin.width)
   claim if @columns >= ample_columns { succeeds }
   claim if succeeds { @entries == old @entries + fold.hidden }
   claim if succeeds {

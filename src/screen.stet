@@ -56,6 +56,13 @@ pub proof fn widths_add_up(a: [u8], b: [u8]) {
   claim is_printable(a + b) and columns_of(a + b) == columns_of(a) + columns_of(b)
 }
 
+pub proof fn no_more_digits(smaller: Int, larger: Int) {
+  require 0 <= smaller <= larger
+  claim decimal(smaller).size <= decimal(larger).size
+
+  if smaller >= 10 { no_more_digits(smaller / 10, larger / 10) }
+}
+
 // Returns the most columns that the text can take, if it's printable.
 pub fn width(text: Str) -> Int {
   claim result == columns_of(text)
