@@ -53,6 +53,26 @@ other byte as Latin-1. A file that looks like UTF-16 is refused with exit code 1
 A label works at any screen size, but only for the same file. After an edit it may name another
 part, so take labels from a new overview.
 
+## Line numbers
+
+`--line-numbers` (`-n`) starts each entry's row with the line where that entry starts.
+
+```
+$ tmp/glance examples/sites.conf --line-numbers --rows 8 --columns 80
+244 entries (to see a fold: --open @LABEL)
+ 2 user www-data
+ 3 http
+ 4   gzip on
+ 5   server (1 of 39 alike) [5 hidden @4] # listen=443; server_name=site0.exa...
+22   server [5 hidden @106] # listen=8443 (unusual); server_name=site17.examp...
+36   server [6 hidden @190] # +autoindex=on; server_name=site31.example.com; ...
+     ... 37 more alike [222 hidden @2+4] # location.expires: 7d x19, 1d x18; ...
+```
+
+The margin comes out of `--columns`, and is as wide on every screen of one file. With `--open`, the
+lines are still those of the whole file, and a label names the same part with or without them. A
+search has its lines already, so the option changes nothing there.
+
 ## Finding a setting
 
 `--find TEXT` (`-f`) shows the entries that have TEXT in their own name and value, at any depth. It
@@ -94,7 +114,8 @@ Rare shapes get rows first, and then rare texts. With a label from the overview,
 
 ## What's proved, and what isn't
 
-**Proved of the overview,** for any entries that were read, any label and any screen size:
+**Proved of the overview,** for any entries that were read, any label and any screen size, with or
+without line numbers:
 - **It fits.** The layout never makes more rows than `--rows`, a row wider than `--columns` or a row
   with a control code, and a run that succeeds prints just those rows. A row's width is the sum of
   its characters' widths. Those come from Unicode's tables, with ambiguous ones taken as one column,
@@ -112,6 +133,9 @@ Rare shapes get rows first, and then rare texts. With a label from the overview,
   names the same siblings at any screen size. It's never refused as unknown, nor as too narrow with
   80 columns or more. With two rows or more, the plan gives one of those siblings a row. Reading the
   file is only tested.
+- **A row is drawn with its own entry's line.** With `--line-numbers` it starts with all of the line
+  that was found for that entry, which is the one that a search uses. A `... more` row, or a value's
+  further row, has spaces there. Finding the lines is only tested, and so is the margin's width.
 
 **Proved of a search,** for the matches that were found. Finding them, and their lines, parents,
 shapes and `x3` counts, is only tested. So is the heading's count.
@@ -144,6 +168,7 @@ crashes, such as a failed lookup in the ranking or the notes, are only tested, a
 | Each row's words, the shapes, and the numbers in "N more", "1 of N alike" and the heading | src/walkthrough.tests, from 2 rows and 40 columns up |
 | Following the labels comes to an end, and reaches every entry once | src/walkthrough.tests, src/rules.tests |
 | Each entry has the line where it starts | src/block_syntax.tests, src/reader.tests |
+| The margin has the true lines on every screen, and labels can be followed with it on just some | src/walkthrough.tests |
 | Every screen of a search, of a file or a part, is that of a plain model | src/search_model.tests, from 2 rows and 30 columns up |
 | `[cut @N]` labels lead to all of a long value | src/cut_values.tests |
 | A screen that's too narrow is told a width that's enough | src/rules.tests, src/cut_values.tests, src/search_model.tests |
