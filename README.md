@@ -114,49 +114,45 @@ Rare shapes get rows first, and then rare texts. With a label from the overview,
 
 ## What's proved, and what isn't
 
-**Proved of the overview,** for any entries that were read, any label and any screen size, with or
-without line numbers:
-- **It fits.** The layout never makes more rows than `--rows`, a row wider than `--columns` or a row
-  with a control code, and a run that succeeds prints just those rows. A row's width is the sum of
-  its characters' widths. Those come from Unicode's tables, with ambiguous ones taken as one column,
-  and are only tested. So is reading the terminal's size.
+The proofs of the overview and of a search start from the entries that were read. That those are the
+file's entries, with their true lines, is only tested, and REVIEWS.md has cases where they aren't.
+Which entries have the same shape is only tested too. So are speed, and that a run doesn't crash.
+
+**Proved of the overview,** for any label and any screen size, with or without line numbers:
+- **It fits.** A run that succeeds never prints more rows than `--rows`, a row wider than `--columns`
+  or a control code. Each character's width is only tested: it comes from Unicode's tables, with
+  ambiguous ones taken as one column. Reading the terminal's size is only tested too.
 - **No sibling is lost or repeated.** In each opened container, at any depth, every child gets a row,
   is in the fold, or was skipped by the label that you opened, and is just one of those.
-- **Unique shapes come first.** If that fold hides a sibling with a unique shape, then no shape comes
-  twice among those that get a row and those that were skipped. Which siblings have the same shape
-  is only tested.
+- **Unique shapes come first.** While a sibling with a unique shape is folded, no shape gets a second
+  row among those siblings. That counts the ones that the label skipped.
 - **Counts are exact.** Each fold is drawn with its whole count and label. The count is the number of
   entries that it hides, and what a screen shows and hides adds up to the whole file, or to the count
   of the fold that you opened. An entry that's shown whole on one row counts with all that's in it.
   That a row's words really spell out its entry is only tested.
-- **A fold's label opens what it hid.** It's read back as it was printed, and in the same file it
-  names the same siblings at any screen size. It's never refused as unknown, nor as too narrow with
-  80 columns or more. With two rows or more, the plan gives one of those siblings a row. Reading the
-  file is only tested.
-- **A row is drawn with its own entry's line.** With `--line-numbers` it starts with all of the line
-  that was found for that entry, which is the one that a search uses. A `... more` row, or a value's
-  further row, has spaces there. Finding the lines is only tested, and so is the margin's width.
+- **A fold's label opens what it hid.** Typed as it was printed, it names the same siblings of the
+  same file at any screen size. It's never refused as unknown, nor as too narrow with 80 columns or
+  more. With two rows or more it shows at least one of those siblings, but that's only tested.
+- **A margin has its row's own line.** Where there's a margin, an entry's row starts with the whole
+  line number that a search uses for that entry. A `... more` row, or a value's further row, has
+  spaces there. That `--line-numbers` gives every screen a margin is only tested, and so is its width.
 
-**Proved of a search,** for the matches that were found. Finding them, and their lines, parents,
-shapes and `x3` counts, is only tested. So is the heading's count.
+**Proved of a search,** for the matches that were found. Finding them, their parents and their `x3`
+counts is only tested. So is the heading's count.
 - **It fits,** as the overview does, has no control codes, and is all that's printed.
 - **No match is lost or repeated.** The matches have one order at any screen size. A screen has a row
   for each of the next ones, at least one if it has two rows or more, and then a fold if any are
-  left. That fold has their exact count, and a label that's read back as it was printed and goes on
-  from there. The label is only refused if the screen is too narrow.
-- **Unique shapes come first.** No shape comes twice in that order before a match with a unique one.
-- **A row starts with its match's whole line number and its parent's label.** The rest of its words
-  are only tested.
+  left. That fold has their exact count, and a label that goes on from there. The label can be
+  refused only with "too few columns". That a wide screen never gets that error is only tested.
+- **Unique shapes come first.** No shape gets a second row before a match with a unique shape has one.
+- **A row starts with its match's whole line number and its parent's label.** The rest of the row is
+  only tested, including the count and label of a match that's folded.
 
-Two things are proved about reading:
+**Proved of reading:**
 - **Line ends are restored.** If a text with no CR is saved with LF, CR LF or CR, the step that turns
   line ends into LF gives that text back. That such files then have the same entries is only tested.
 - **UTF-16 is refused.** A file is refused as UTF-16 just if it starts with FF FE or FE FF, or has a
   zero in its first two bytes, with any `--format`. The message and the exit code are only tested.
-
-The proofs are about runs that end without a crash. `Screen.add` still checks the rows and columns
-on every run, for builds that skip the proofs, and those checks are proved never to fail. Other
-crashes, such as a failed lookup in the ranking or the notes, are only tested, and so is speed.
 
 **Only tested,** mostly on generated files:
 
