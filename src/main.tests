@@ -402,3 +402,42 @@ test "a screen that's too narrow for the margin is told what's enough" with scen
     expect run_command("in.json -n -r 1 -c 9") == success(["1 a +2 @1"])
   })
 }
+
+test "a here document in a call keeps its text, and the entries after it" with scenarios {
+  input = """
+    u = base64encode(<<EOT
+    #!/bin/bash
+    start) rm /* ;;
+    EOT
+    )
+    port = 80
+    v = trimspace(<<-EOT
+      */5 job
+      EOT
+    )
+    """
+
+  with_tool(() => {
+    expect run_command("-n -r 10 -c 80", input: input) == success([
+      "3 entries",
+      `1 u base64encode(<<EOT\n#!/bin/bash\nstart) rm /* ;;\nEOT\n)`,
+      "6 port 80",
+      `7 v trimspace(<<-EOT\n  */5 job\n  EOT\n)`,
+    ])
+  })
+}
+
+test "hosts whose here documents differ in a # line aren't exact repeats" with scenarios {
+  blocks = List.filled_by(30, n => {
+    "host \{\nboot = f(<<E\n#!/bin/{if n == 17 { "zsh" } else { "bash" }}\nrun\nE\n)\n}\n"
+  })
+
+  with_tool(() => {
+    expect run_command("-r 6 -c 100", input: blocks.join("")) == success([
+      "60 entries (to see a fold: --open @LABEL)",
+      `host {boot f(<<E\n#!/bin/bash\nrun\nE\n)} (1 of 30 alike)`,
+      `host {boot f(<<E\n#!/bin/zsh\nrun\nE\n)} # boot=f(<<E\n#!/bin/zsh\nrun\nE\n) (unusual)`,
+      "... 28 more alike [56 hidden @0+2] # exact repeats",
+    ])
+  })
+}
