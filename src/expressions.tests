@@ -21,8 +21,20 @@ table Comment | text: Str         | left: Str {
   long        | "/* ] \n \{ */"   | ""
 }
 
+// A line of a here document.
+table Line | text: Str {
+  hash     | "#!/bin/sh"
+  slashes  | "a // b"
+  opening  | "rm /* ([\{"
+  closing  | "*/5 )]};"
+  quote    | `it's "${`
+  joined   | "a \\"
+  marker   | "E <<F"
+}
+
 type Expression =
   | atom(Atom)
+  | here_document(List<Line>, is_indented: Bool)
   | template(Operand)
   | template_if(Operand)
   | call(Comment, List<Operand>)
@@ -42,6 +54,10 @@ fn Comment.written(self, is_kept: Bool) -> Str {
 fn Expression.written(self, has_comments: Bool) -> Text {
   match self {
     :atom(atom) => atom.text
+    :here_document(lines, is_indented) => {
+      text = lines.map(line => "{line.text}\n").join("")
+      if is_indented { "(\n  <<-E\n{text}  E\n)" } else { "(<<E\n{text}E\n)" }
+    }
     // All that's between quotes is kept.
     :template(inner) => "\"a $\{{inner.written(true)}} b\""
     :template_if(inner) => "\"%\{ if {inner.written(true)} }a%\{ endif }\""
@@ -77,4 +93,39 @@ test "an expression is one value, as a setting, an item or a member" (expression
     Entry(:list, "b", children: [Entry(:statement, "", value), Entry(:statement, "", value)]),
     Entry(:block, "c", children: [Entry(:statement, "d", value), Entry(:statement, "e", value)]),
   ]
+}
+
+// Each has a here document in place of its @. Some only loosely follow HCL.
+const surroundings: List<Text> = [
+  "a = @",
+  "a = f(1,@\n, /* c */@\n)",
+  "a = f([@\n], \{b=@\n})",
+  "a = on?1:@",
+  "a = [@\n][0]",
+  "a = \{for k in m : k=>@\n}",
+  "a = \"$\{@\n}\"",
+  "a = $(cat @\n)",
+  "a = \{b:@\n}",
+  "a = \{ b: \{ c: @\n} }",
+  "a = 1\n  b=@",
+  "[section]\n  b = @",
+  "[section]\n  b = f(\n  @\n  )",
+]
+
+// Lists the names and values at every depth, with an @ for each here document that's whole.
+fn texts_around(entry: Entry, here_document: Str) -> List<Text> {
+  ["{entry.name} {entry.value}".replace(here_document, "@")]
+    + entry.children.flat_map(child => texts_around(child, here_document))
+}
+
+test "a here document's text is all kept, and changes nothing around it" (lines: List<Line>) {
+  text = lines.map(line => "  {line.text}\n").join("")
+  (full, empty) = ("<<E\n{text}  E", "<<E\nE")
+  for surrounding in surroundings {
+    for file in ["{surrounding}\nz = 1", "{surrounding}\nz = 1;"] {
+      found = texts_around(reader.parse(file.replace("@", full), none), full)
+      expect found == texts_around(reader.parse(file.replace("@", empty), none), empty)
+      expect found.join("").count("@") == file.count("@") and found.last() == "z 1"
+    }
+  }
 }
