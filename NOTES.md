@@ -22,6 +22,7 @@ None.
 10. Each number in the margin is the true line of its row's entry, and the one that a search gives
     for it.
 11. A label names the same part of the file with or without line numbers.
+12. A here document's text never changes which entries a file has, and none of it is lost.
 
 ## Other rules
 - An entry is any member, list item, statement or block, at any depth. So a fold's count includes
@@ -80,6 +81,9 @@ None.
 - In blocks, `name = [` opens a list, unless it's an address with a port, such as `[::1]:80`.
 - In blocks, an HCL expression is one value, even if it has lists or objects in it: a call, a
   conditional, a `for`, an index or a string with `${…}`.
+- A here document can be anywhere in what follows `name =`, but not in a plain statement such as
+  `cat <<E`. One that never reaches its marker is a mistake, unless its `<<` could be a shift or part
+  of a word, as in `(1 <<4` or `pw!<<x`.
 - Comments aren't entries, and aren't shown.
 - A file that's nested more than 10,000 levels deep is refused.
 

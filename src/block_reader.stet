@@ -16,6 +16,7 @@ const blanks = ascii_set(" \t")
 table Container | closer: Str | context: Context {
   file          | ""          | :directive
   block         | "}"         | :directive
+  loose_block   | "}"         | :loose
   value_block   | "}"         | :member
   list          | "]"         | :item
 }
@@ -79,7 +80,7 @@ fn read_entry(edit input: Scanner, surrounding: Context, depth: Int, edit pass: 
     return container
   }
 
-  context = if assigned is not none and surrounding is :directive {
+  context = if assigned is not none and not surrounding.has_expressions {
     :assignment
   } else {
     surrounding
@@ -101,7 +102,8 @@ fn read_entry(edit input: Scanner, surrounding: Context, depth: Int, edit pass: 
 
   // In nginx's `location = /health {`, the sign is one of the words.
   if assigned is not none { words.insert(0, "=") }
-  Entry(:block, name, words.join(" "), read_children(edit input, :block, depth + 1, edit pass))
+  container: Container = if context is :directive { :block } else { :loose_block }
+  Entry(:block, name, words.join(" "), read_children(edit input, container, depth + 1, edit pass))
 }
 
 // Reads a value that's a list or a block, and doesn't move if it's anything else.
@@ -142,6 +144,11 @@ fn starts_with_address(input: Scanner) -> Bool {
   ahead.eat("]:")
 }
 
+fn starts_with_assignment(input: Scanner) -> Bool {
+  var ahead = input
+  read_assigned_name(edit ahead) is not none
+}
+
 // Reads `name =` or `name =>`, if that's what comes next.
 fn read_assigned_name(edit input: Scanner) -> Text? {
   var ahead = input
@@ -170,13 +177,14 @@ fn read_continuation(
   edit words: List<Text>,
 ) {
   margin = margin_at(input.text, start)
-  var ahead = input, more = List<Text>()
+  var ahead = input, more = List<Text>(), line_context = context
   while ahead.peek_byte() == '\n' {
     skip_gap(edit ahead)
 
     // A tab may have any width, so another mix of tabs and spaces counts as further.
     if may_run_on and not margin.starts_with(margin_at(ahead.text, ahead.offset())) {
-      read_words(edit ahead, context, edit more)
+      if line_context is :directive and starts_with_assignment(ahead) { line_context = :loose }
+      read_words(edit ahead, line_context, edit more)
     }
   }
 

@@ -67,6 +67,16 @@ test "a here document doesn't take in the line ending after its marker" {
   expect read("t = <<END\r\nx\r\nEND\r\nu = 1") == "t<<<END\nx\nEND> u<1>"
 }
 
+test "a shift, or a << in a plain word, doesn't begin a here document" {
+  value = each("1<<4", "(1<<4\n)", "f(a[0] <<n\n)", "pw!<<x", "<<<x")
+  expect read("a = {value}\nb = 1") == "a<{value}> b<1>"
+  expect read("cat <<E\nx\nE") == "cat<<<E> x<> E<>"
+}
+
+test "a here document's semicolon doesn't make the statement before it run on" {
+  expect read("[s]\n  a = <<E\n  x;\n  E") == "[s]<> a<<<E\n  x;\n  E>"
+}
+
 test "a statement ends with its line, unless indented lines lead to a semicolon" {
   expect read("a 1\r\nb 2\r\n  c 3\r\nd 4") == "a<1> b<2> c<3> d<4>"
   expect read("log main 'a'\n    'b' # note\n    'c';\nd 4\ne 5;")
@@ -119,6 +129,7 @@ test "a mistake is reported where it starts" {
   expect mistake("/* a") == "1:1 this comment is never closed"
   expect mistake("a = f(b") == "1:5 a bracket in this word is never closed"
   expect mistake("a = <<END\nb") == "1:5 this text never reaches its END"
+  expect mistake("a = f(<<END\nb\n)") == "1:7 this text never reaches its END"
   expect mistake("\{".repeat(max_nesting)) == "1:10001 this is nested more than 10000 levels deep"
 }
 

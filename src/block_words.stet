@@ -5,6 +5,7 @@ const blanks = ascii_set(" \t\r")
 const spaces = ascii_set(" \t\r\n")
 const word_ends = ascii_set(" \t\r\n;\{}")
 const marker_bytes = ascii_set_where(c => c.is_letter() or c.is_digit() or c == '_')
+const operand_ends = ascii_set_where(c => marker_bytes.has(c) or ")]<".has(c))
 
 // Braces that go deeper than this inside a string were left open, so the search for their end
 // stops.
@@ -13,6 +14,7 @@ const max_template_nesting = 32
 // What ends a word, and what holds one together, depends on where it is.
 pub table Context | has_expressions: Bool | ends_at_comma: Bool {
   directive       | false                 | false  // listen [::]:80;
+  loose           | false                 | false  // a directive that's somewhere after a `name =`
   assignment      | true                  | false  // name = lower("A")
   member          | true                  | true   // tags = { a = 1, b = 2 }
   item            | true                  | true   // ports = [80, 443]
@@ -59,7 +61,10 @@ pub fn read_words(edit input: Scanner, context: Context, edit words: List<Text>)
 // An operand of an expression may start with a brace, which then doesn't open a block.
 pub fn read_word(edit input: Scanner, context: Context, is_operand: Bool) -> Text {
   start = input.offset()
-  if context.has_expressions and skip_here_document(edit input) { return input.text_since(start) }
+  if context.has_expressions and skip_here_document(edit input, must_end: true) {
+    return input.text_since(start)
+  }
+
   is_quoted = input.peek_byte() is some('"' | '\'')
   if is_quoted and not skip_string(edit input, context, may_span_lines: true) {
     fail input.error_at(start, "this quote is never closed")
@@ -81,6 +86,7 @@ pub fn read_word(edit input: Scanner, context: Context, is_operand: Bool) -> Tex
     }
 
     if byte == '"' and skip_string(edit input, context, may_span_lines: false) { continue }
+    if byte == '<' and skip_inner_here_document(edit input, context, open_brackets > 0) { continue }
     if skip_variable(edit input) { continue }
     if context.has_expressions and (byte is '(' | '[' or (is_object and byte == '{')) {
       open_brackets += 1
@@ -104,6 +110,19 @@ fn skip_inner_comment(edit input: Scanner) -> Bool {
   previous = input.text[input.offset() - 1]
   (spaces.has(previous) or previous is '(' | '[' | '{' | ',')
     and skip_comment(edit input, is_between_words: previous == '(')
+}
+
+// A `<<` may also be a shift, as in `1<<4`, or part of a plain word that's outside any brackets.
+fn skip_inner_here_document(edit input: Scanner, context: Context, is_in_brackets: Bool) -> Bool {
+  if context is :directive { return false }
+  before = input.text[..input.offset()]
+  if not is_in_brackets and ends_with_operand(before) { return false }
+  must_end = is_in_brackets and not ends_with_operand(before.trim_end())
+  skip_here_document(edit input, must_end)
+}
+
+fn ends_with_operand(text: Str) -> Bool {
+  text.bytes.last() is some(byte) and operand_ends.has(byte)
 }
 
 // Formats other than HCL may leave a `${` open, and then it's a plain string.
@@ -134,7 +153,7 @@ fn skip_to_closing_brace(edit input: Scanner, depth: Int) -> Bool {
   if depth > max_template_nesting { return false }
   while not input.eat("}") {
     is_comment = skip_inner_comment(edit input) catch scan.ParseError(_) { return false }
-    if is_comment { continue }
+    if is_comment or skip_here_document(edit input, must_end: false) { continue }
     was_skipped = if input.peek_byte() == '"' {
       skip_template(edit input, depth)
     } else if input.eat("\{") {
@@ -176,8 +195,9 @@ fn skip_variable(edit input: Scanner) -> Bool {
   true
 }
 
-// Skips from `<<END` or `<<-END` to just after an END that has a line to itself.
-fn skip_here_document(edit input: Scanner) -> Bool {
+// Skips from `<<END` or `<<-END` to just after an END that has a line to itself. If there's no
+// such END, it doesn't move.
+fn skip_here_document(edit input: Scanner, must_end: Bool) -> Bool {
   var ahead = input
   if not (ahead.eat("<<-") or ahead.eat("<<")) { return false }
   marker = ahead.eat_while(marker_bytes)
@@ -191,7 +211,8 @@ fn skip_here_document(edit input: Scanner) -> Bool {
     }
   }
 
-  fail input.error("this text never reaches its {marker}")
+  if must_end { fail input.error("this text never reaches its {marker}") }
+  false
 }
 
 // Returns the indentation of the line that has this offset.
