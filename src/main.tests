@@ -441,3 +441,26 @@ test "hosts whose here documents differ in a # line aren't exact repeats" with s
     ])
   })
 }
+
+test "the one host whose /admin has no auth gets a row" with scenarios {
+  blocks = List.filled_by(12, n => {
+    auth: Str = if n == 8 { "" } else { "auth on; " }
+    """
+      host h{n} \{
+        location / \{ root a; }
+        location /api \{ root a; auth on; }
+        location /admin \{ root a; {auth}}
+      }
+      """
+  })
+
+  with_tool(() => {
+    expect run_command("-r 5 -c 80", input: blocks.join("\n")) == success([
+      "107 entries (to see a fold: --open @LABEL)",
+      "host h0 (1 of 12 alike) [8 hidden @1] # location x3",
+      "host h1 [8 hidden @10] # location x3",
+      "host h8 [7 hidden @73] # location.auth lacks on with location=/admin (unusual)",
+      "... 9 more alike [81 hidden @0+3] # host: 9 different",
+    ])
+  })
+}
