@@ -1,7 +1,9 @@
 # Notes
 
 ## Open questions about the spec
-None.
+- Should a block that only some siblings have be checked for what it lacks? If half of the hosts have
+  an `/admin`, and one of those has no `auth`, it isn't marked today, since rule 6 needs nearly all of
+  the shape to have the value.
 
 ## Rules that must always hold
 1. The overview never has more rows, or wider rows, than I gave it.
@@ -11,8 +13,8 @@ None.
 4. A fold's label opens just what that fold hid, at any terminal size, and following the labels
    reaches every entry.
 5. Nothing in the file can send control codes to my terminal.
-6. When a note says that a sibling lacks a value, it does lack it at that path, and nearly all of its
-   shape have it.
+6. When a note says that a sibling lacks a value, it does lack it at that path, in the block or
+   record that the note names if it names one, and nearly all of its shape have it there.
 7. A file with LF line ends and no CR gives the same overview and labels when I save it with CR LF,
    or with CR. The rule about UTF-16 wins over this one, for an empty line and then a zero byte.
 8. A search's counts are exact, and following its "more matches" labels, at any sizes of two rows or
@@ -48,7 +50,12 @@ None.
   calls a value at that path unusual, or the length of the list or block that would hold it. A
   missing `ssl;` is `ssl lacks (none)`. A sibling with `peer a {…}` doesn't lack `peer a;`, though
   a value has to be common as just one of those.
-- A note quotes at most 32 columns of a value, from near where it differs from the others. A range
+- The rule for lacking also applies under the nearest block's title or a listed record's first member:
+  `location.auth lacks on with location=/admin (unusual)`. All the siblings of the shape count toward
+  whether the value is common there. Only those with that block or record are marked, and counted
+  together. The remark is left out wherever a plain `lacks` would be, or if the note has the plain
+  one for that value. Otherwise each block that lacks the value gets a remark.
+ 32 columns of a value, from near where it differs from the others. A range
   of numbers is given only if its ends are certain.
 - Exact repeats stay folded unless all of them fit, or their fold is opened.
 - An entry that fits on one row is shown whole, though an example may be opened or folded to leave

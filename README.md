@@ -48,6 +48,7 @@ other byte as Latin-1. A file that looks like UTF-16 is refused with exit code 1
 | `(unusual)` | Few of the siblings have this value. |
 | `allow lacks lan (unusual)` | Nearly all the siblings of this shape have that value there, and this one doesn't. |
 | `allow=all with location=/admin` | The value is the one in that block or record. |
+| `location.auth lacks on with location=/admin` | This one has that block or record, but without the value that nearly all have in it. |
 | `[cut @7]` | The value was too long, and `--open @7` shows all of it. |
 
 A label works at any screen size, but only for the same file. After an edit it may name another

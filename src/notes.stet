@@ -33,13 +33,13 @@ pub fn on_sibling(ranking: Ranking, rank: Int, is_folded: Bool) -> List<Text> {
   model_texts = sorted_texts(model_facts)
 
   // A value that it lacks mustn't be quoted so that it looks like one that it has.
-  lacks = odd_facts.filter(fact => fact.aspect is :lack)
+  lacks = odd_facts.filter(fact => fact.is_lack())
   own_texts = sorted_texts(if lacks.is_empty() { lacks } else { lacks + facts })
   var said = Set<Fact>()
   for fact in odd_facts {
     if fact.aspect is :value_starting(_) and said.has(fact.plain()) { continue }
     said.add(fact.plain())
-    others = if fact.aspect is :lack { own_texts } else { model_texts }
+    others = if fact.is_lack() { own_texts } else { model_texts }
     remarks.push("{describe(ranking.survey, fact, others)} (unusual)")
   }
 
@@ -69,7 +69,8 @@ fn model_for(ranking: Ranking, rank: Int) -> read Sibling? {
 fn is_inside(survey: Survey, fact: Fact) -> Bool { survey.step(fact.column).parent is not none }
 
 // The most surprising come first. What a sibling lacks is left out if it has an odd value in that
-// slot, or if the container that would hold it has an odd length.
+// slot, or if the container that would hold it has an odd length. A value that it lacks in the
+// whole slot isn't repeated for each caption.
 fn odd_facts_of(ranking: Ranking, sibling: Sibling) -> List<Fact> {
   survey = ranking.survey
   oddities = survey.oddities_of(sibling.place.index, ranking.group(sibling).exceptions)
@@ -77,10 +78,13 @@ fn odd_facts_of(ranking: Ranking, sibling: Sibling) -> List<Fact> {
   values = facts.filter(fact => fact.plain().aspect is :value)
   odd_slots = Set.of(values.map(fact => survey.slot(fact.column)))
   odd_lengths = columns_of(facts.filter(fact => fact.aspect is :length))
+  plain_lacks = facts.filter(fact => fact.aspect is :lack)
+  gone = Set.of(plain_lacks.map(fact => (survey.slot(fact.column), copy fact.text)))
   facts.filter(fact => {
     slot = survey.slot(fact.column)
+    if fact.aspect is :lack_under(_) and gone.has((slot, fact.text)) { return false }
     is_told = odd_slots.has(slot) or (slot.parent is some(parent) and odd_lengths.has(parent))
-    not (fact.aspect is :lack and is_told)
+    not (fact.is_lack() and is_told)
   })
 }
 
@@ -117,7 +121,11 @@ fn shape_changes(survey: Survey, facts: [Fact], model_facts: [Fact]) -> List<Tex
 fn sorted_texts(facts: [Fact]) -> Map<Column, List<Text>> {
   var texts = Map<Column, List<Text>>()
   for fact in facts { texts.get_or_insert(fact.column, []).push(fact.text) }
-  for _, edit column in texts { column.sort() }
+  for _, edit column in texts {
+    column.sort()
+    column.dedup()
+  }
+
   texts
 }
 
@@ -181,13 +189,15 @@ fn shared_bytes(a: Str, b: Str) -> Size {
 fn describe(survey: Survey, fact: Fact, model_texts: Map<Column, List<Text>>) -> Text {
   place = short_path(survey, fact.column)
   value = short_among(fact.text, model_texts.get(fact.column) else [])
-  match fact.aspect {
+  remark: Text = match fact.plain().aspect {
     :name => "name {value}"
     :length => "{place} holds {value}".trim_start()
     :lack => "{place} lacks {if value.is_empty() { no_value } else { value }}"
-    :value | :value_starting(_) => assignment(place, value)
-    :value_under(caption) => "{assignment(place, value)} with {short(survey.caption_text(caption))}"
+    else => assignment(place, value)
   }
+
+  caption = fact.aspect.caption() else return remark
+  "{remark} with {short(survey.caption_text(caption))}"
 }
 
 fn assignment(name: Str, value: Str) -> Text {

@@ -114,3 +114,40 @@ test "a long missing value is quoted from where it differs from the sibling's ow
   url = "https://internal.example.com/services/api"
   expect note_on_last("to {url}/prod", "to {url}/test") == "to lacks ...ces/api/prod (unusual)"
 }
+
+// Returns the note on the last of four hosts, whose `at a` blocks have these settings. Their other
+// blocks have every name, value and length that it might.
+fn note_under(usual: Str, last: Str) -> Text {
+  others = "at b \{ {usual} }; at c \{ {last} }"
+  note_on_last("at a \{ {usual} }; {others}", "at a \{ {last} }; {others}")
+}
+
+test "a block lacks a value even if it's empty, or has lost the block that held it" {
+  expect note_under("ssl", "") == "at.ssl lacks (none) with at=a (unusual)"
+  expect note_under("x; acl \{ to lan }", "x") == "at.acl.to lacks lan with at=a (unusual)"
+  expect note_under("x; if bad \{ deny }", "x") == "at.if lacks bad with at=a (unusual)"
+}
+
+test "a block doesn't lack a value that has moved to an inner block's title" {
+  expect note_under("peer p", "peer p \{ x }") == ""
+  expect note_under("ssl", "ssl \{ x }") == ""
+}
+
+test "what a block lacks is left out for an odd value or length, or if all its path lacks it" {
+  expect note_under("auth on", "auth off") == "at.auth=off with at=a (unusual)"
+  others = "at b \{ x; auth on }; at c \{ x; x }"
+  expect note_on_last("at a \{ x; auth on }; {others}", "at a \{ x }; {others}")
+    == "at holds 1 (unusual)"
+  expect note_on_last("at a \{ by x; by y }", "at a \{ by x; by x }") == "at.by lacks y (unusual)"
+}
+
+test "a block at another path doesn't stand in for one that's missing" {
+  expect note_on_last("at a \{ x }; in \{ at a \{ y } }", "at a \{ x }; in \{ at b \{ y } }")
+    == "in.at=b (unusual)"
+}
+
+test "a long value that a block lacks is quoted from where it differs from the others" {
+  url = "https://internal.example.com/services/api"
+  expect note_under("by {url}/prod; by {url}/test", "by {url}/test")
+    == "at.by lacks ...ces/api/prod with at=a (unusual)"
+}

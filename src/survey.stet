@@ -23,15 +23,51 @@ pub type Caption = distinct Int
 
 // Unrelated settings can share a path. So a value is also compared with just those that are under
 // the same caption, and a statement with those that have the same first word.
-pub type Aspect = value | name | length | lack | value_under(Caption) | value_starting(Text)
+pub type Aspect =
+  | value
+  | name
+  | length
+  | lack
+  | value_under(Caption)
+  | value_starting(Text)
+  | lack_under(Caption)
+  | title_under(Caption)    // a container's value, which can be lacking there but is never odd
+  | nothing_under(Caption)  // an empty block, which has no other fact under its caption
+
+pub fn Aspect.caption(self) -> Caption? {
+  match self {
+    :value_under(caption)
+      | :lack_under(caption)
+      | :title_under(caption)
+      | :nothing_under(caption) => caption
+    else => none
+  }
+}
+
+// Returns the aspect of lacking a value that has this one.
+fn Aspect.lacking(self) -> Aspect? {
+  match self {
+    :value => Aspect.lack
+    :value_under(caption) | :title_under(caption) => Aspect.lack_under(caption)
+    else => none
+  }
+}
 
 // Every entry gives a `value` fact, which is empty for most containers.
 pub data Fact { column: Column, aspect: Aspect, text: Text }
 
 // Returns the same fact, without a caption or a first word.
 pub fn Fact.plain(self) -> Fact {
-  Fact { ..self, aspect: if @aspect is :name | :length | :lack { @aspect } else { :value } }
+  aspect: Aspect = match @aspect {
+    :name | :length | :lack => @aspect
+    :lack_under(_) => :lack
+    else => :value
+  }
+
+  Fact { ..self, aspect }
 }
+
+pub fn Fact.is_lack(self) -> Bool { @aspect is :lack | :lack_under(_) }
 
 // A fact that sets a sibling apart. A surprise of 50 means that one sibling in 50 has something so
 // rare in that column.
@@ -41,7 +77,7 @@ pub type Survey {
   steps: List<Step> = [],
   columns: Map<Step, Column> = Map(),
   caption_texts: List<Text> = [],
-  captions: Map<Text, Caption> = Map(),
+  captions: Map<(Column, Text), Caption> = Map(),
   facts: List<List<Fact>>,
   shared_columns: Int? = none,  // how many there were before the largest sibling was added
 }
@@ -90,10 +126,20 @@ fn Survey.collect(
   if @shared_columns is some(count) and Int(column) >= count { return }
   for child in entry.children {
     inner = @column(Step { parent: column, name: child.name, kind: child.kind })
-    @collect(child, inner, @caption_of(child) else caption, edit facts)
-    if child.kind.is_container { continue }
+    own_caption = @caption_of(child, inner)
+    @collect(child, inner, own_caption else caption, edit facts)
+    if own_caption is some(own) and child.children.is_empty() {
+      facts.add(Fact { column: inner, aspect: :nothing_under(own), text: child.value })
+    }
+
     if caption is some(under) {
-      facts.add(Fact { column: inner, aspect: :value_under(under), text: child.value })
+      aspect: Aspect = if child.kind.is_container {
+        :title_under(under)
+      } else {
+        :value_under(under)
+      }
+
+      facts.add(Fact { column: inner, aspect, text: child.value })
     }
 
     if child.kind is :statement and child.value.cut(' ') is (word, some(_)) {
@@ -103,15 +149,16 @@ fn Survey.collect(
 }
 
 // A block is known by the words before its brace, and a record in a list by its first member.
-fn Survey.caption_of(edit self, entry: Entry) -> Caption? {
-  first = try entry.children.first()
-  source = if entry.name.is_empty() and entry.value.is_empty() { first } else { entry }
+fn Survey.caption_of(edit self, entry: Entry, column: Column) -> Caption? {
+  if not entry.kind.is_container { return none }
+  is_record = entry.name.is_empty() and entry.value.is_empty()
+  source = if is_record { try entry.children.first() } else { entry }
   if source.name.is_empty() or source.value.is_empty() { return none }
   text = "{source.name}={source.value}"
-  if @captions.get(text) is some(known) { return known }
+  if @captions.get((column, text)) is some(known) { return known }
   caption = Caption(@caption_texts.size)
   @caption_texts.push(text)
-  @captions[text] = caption
+  @captions[(column, text)] = caption
   caption
 }
 
@@ -168,6 +215,7 @@ fn max_exceptions(siblings: Int) -> Int { max(siblings / odd_ratio, 1) }
 fn odd_facts(tally: Tally, siblings: Int) -> Map<Fact, F64> {
   var odd = Map<Fact, F64>()
   for (column, aspect), counts in tally {
+    if aspect is :title_under(_) | :nothing_under(_) { continue }
     ascending = counts.values().sorted()
     commonest = ascending[ascending.size - 1]
     if commonest * norm_ratio < siblings { continue }
@@ -194,11 +242,19 @@ fn odd_facts(tally: Tally, siblings: Int) -> Map<Fact, F64> {
   odd
 }
 
-// Siblings that lack any common value in one slot are counted together. So none is odd in a mesh,
+// Where a common value is looked for: a whole slot, or its part that's under one caption. It isn't
+// a column, since a sibling with `peer a { … }` doesn't lack `peer a`.
+data Scope { slot: Slot, caption: Caption? }
+
+fn Survey.scope(self, fact: Fact) -> Scope {
+  Scope { slot: @slot(fact.column), caption: fact.aspect.caption() }
+}
+
+// Siblings that lack any common value in one scope are counted together. So none is odd in a mesh,
 // where each lacks itself.
 fn Survey.odd_lacks(self, tally: Tally, indexes: [Int]) -> Map<Int, List<Oddity>> {
   var odd = Map<Int, List<Oddity>>()
-  for _, lacks in @lacks(tally, indexes).group_by(((_, fact)) => @slot(fact.column)) {
+  for _, lacks in @lacks(tally, indexes).group_by(((_, fact)) => @scope(fact)) {
     lacking = Set.of(lacks.map(((index, _)) => index)).size
     if lacking > max_exceptions(indexes.size) { continue }
     surprise = F64(indexes.size) / F64(lacking)
@@ -208,23 +264,30 @@ fn Survey.odd_lacks(self, tally: Tally, indexes: [Int]) -> Map<Int, List<Oddity>
   odd
 }
 
-// Returns each common value that one of these siblings lacks, with that sibling's index. It's
-// looked for in the whole slot, since a sibling with `peer a { … }` doesn't lack `peer a`.
+// Returns each common value that one of these siblings lacks, with that sibling's index. A sibling
+// lacks nothing under a caption that it doesn't have.
 fn Survey.lacks(self, tally: Tally, indexes: [Int]) -> List<(Int, Fact)> {
-  var wanted = Map<(Slot, Text), Fact>(), lacks = List<(Int, Fact)>()
+  var wanted = Map<(Scope, Text), Fact>(), lacks = List<(Int, Fact)>()
   for (column, aspect), counts in tally {
+    lacking = aspect.lacking() else continue
     for text, count in counts {
-      if aspect is :value and 0 < indexes.size - count <= max_exceptions(indexes.size) {
-        wanted[(@slot(column), text)] = Fact { column, aspect: :lack, text }
+      // A container with no title is missed by way of the values in it.
+      if aspect is :title_under(_) and text.is_empty() { continue }
+      if 0 < indexes.size - count <= max_exceptions(indexes.size) {
+        fact = Fact { column, aspect: lacking, text }
+        wanted[(@scope(fact), text)] = fact
       }
     }
   }
 
   texts = Set.of(wanted.map((_, fact) => copy fact.text))
   for index in indexes {
-    values = @facts[index].filter(fact => fact.aspect is :value and texts.has(fact.text))
-    held = Set.of(values.map(fact => (@slot(fact.column), copy fact.text)))
+    values =
+      @facts[index].filter(fact => fact.aspect.lacking() is not none and texts.has(fact.text))
+    held = Set.of(values.map(fact => (@scope(fact), copy fact.text)))
+    captions = Set.of(@facts[index].filter_map(fact => fact.aspect.caption()))
     for value, fact in wanted {
+      if fact.aspect is :lack_under(caption) and not captions.has(caption) { continue }
       if not held.has(value) { lacks.push((index, fact)) }
     }
   }
