@@ -464,3 +464,47 @@ test "the one host whose /admin has no auth gets a row" with scenarios {
     ])
   })
 }
+
+test "one host's ten addresses don't hide another's allow all" with scenarios {
+  blocks = List.filled_by(100, n => {
+    more: Text = match n {
+      5 => List.filled_by(10, last => "allow 10.0.0.{last + 1}; ").join("")
+      60 => "allow all; "
+      else => "allow vpn; ".repeat(n % 2)
+    }
+
+    "host h{n} \{ allow lan; {more}}\n"
+  })
+
+  with_tool(() => {
+    expect run_command("-r 5 -c 80", input: blocks.join("")) == success([
+      "260 entries (to see a fold: --open @LABEL)",
+      `host h0 {allow lan} (1 of 100 alike)`,
+      "host h5 [11 hidden @13] # holds 11 (unusual); allow=10.0.0.1 (unusual); allow...",
+      `host h60 {allow lan; allow all} # allow=all (unusual)`,
+      "... 97 more alike [243 hidden @0+3] # allow: lan x97, vpn x49; host: 97 diffe...",
+    ])
+  })
+}
+
+test "the only exception gets a row, even if it has two rare values" with scenarios {
+  blocks = List.filled_by(12, n => {
+    more: Text = if n == 8 {
+      "allow all; allow guest; "
+    } else {
+      "allow vpn; allow dmz; ".repeat(n % 2)
+    }
+
+    "host h{n} \{ allow lan; {more}}\n"
+  })
+
+  with_tool(() => {
+    expect run_command("-r 5 -c 100", input: blocks.join("")) == success([
+      "38 entries (to see a fold: --open @LABEL)",
+      `host h0 {allow lan} (1 of 12 alike)`,
+      `host h1 {allow lan; allow vpn; allow dmz}`,
+      `host h8 {allow lan; allow all; allow guest} # allow=all (unusual); allow=guest (unusual)`,
+      "... 9 more alike [28 hidden @0+3] # allow: lan x9, vpn x5, dmz x5; host: 9 different",
+    ])
+  })
+}
