@@ -38,10 +38,11 @@
 - Siblings get rows in this order: an example of each shape, those with unusual values, the other
   ones, and exact repeats. A shape's example is its first typical member. If every member of the
   usual shape is unusual, its example's note doesn't say so.
-- A value is unusual if its siblings have a norm, and at most one in ten has a value so rare. In a
-  group of 3 to 19, it has to be the only exception. Values are compared by their path. Where a path
-  repeats, they're also compared by the nearest block's title, a listed record's first member, or a
-  statement's first word.
+- A value is unusual if its siblings have a norm, and at most one in ten has a value so rare. That
+  counts siblings, however many rare values each has. In a group of 3 to 19, its sibling has to be
+  the only exception. Values are compared by their path. Where a path repeats, they're also compared
+  by the nearest block's title, a listed record's first member, or a statement's first word, among
+  the siblings that have a value there.
 - Among three or more siblings of one shape, a value is common at a path if at most one in ten lack
   it there, whatever the order. Those that lack any common value at that path are unusual, if
   together they're at most one in ten. In a group of 3 to 19, "one in ten" means one. They rank like

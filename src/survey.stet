@@ -5,6 +5,9 @@ import ./entries { Entry, Kind }
 // In a smaller group, it has to be the only exception. A value is common if as few lack it.
 const odd_ratio = 10
 
+// Of two siblings that differ, neither is the exception.
+const min_group_size = 3
+
 // A column has no odd values unless its commonest is in one sibling in twenty. Otherwise they're
 // names or serial numbers, and any that are rarer than the rest are so by chance.
 const norm_ratio = 20
@@ -194,9 +197,9 @@ pub type Exceptions { facts: Map<Fact, F64> = Map(), lacks: Map<Int, List<Oddity
 pub fn Exceptions.new() -> Exceptions { Exceptions {} }
 
 pub fn Survey.exceptions(self, indexes: [Int]) -> Exceptions {
-  if indexes.size < 3 { return Exceptions() }
+  if indexes.size < min_group_size { return Exceptions() }
   tally = @tally(indexes)
-  Exceptions { facts: odd_facts(tally, indexes.size), lacks: @odd_lacks(tally, indexes) }
+  Exceptions { facts: @odd_facts(tally, indexes), lacks: @odd_lacks(tally, indexes) }
 }
 
 // Returns what's odd about the sibling at this index: first what it has, and then what it lacks.
@@ -212,26 +215,20 @@ pub fn Survey.oddities_of(self, index: Int, exceptions: Exceptions) -> List<Oddi
 
 fn max_exceptions(siblings: Int) -> Int { max(siblings / odd_ratio, 1) }
 
-fn odd_facts(tally: Tally, siblings: Int) -> Map<Fact, F64> {
+fn Survey.odd_facts(self, tally: Tally, indexes: [Int]) -> Map<Fact, F64> {
   var odd = Map<Fact, F64>()
-  for (column, aspect), counts in tally {
-    if aspect is :title_under(_) | :nothing_under(_) { continue }
-    ascending = counts.values().sorted()
-    commonest = ascending[ascending.size - 1]
-    if commonest * norm_ratio < siblings { continue }
-
+  for (column, aspect), rarest in @rarest_counts(tally, indexes) {
     // Only some of the siblings may have this caption or first word.
-    compared = min(ascending.sum(), siblings)
-    var as_rare = Map<Int, Int>(), total = 0
-    for count in ascending {
-      total += count
-      as_rare[count] = total
-    }
+    compared = rarest.size
+    if compared < min_group_size { continue }
 
+    counts = tally.get((column, aspect)) else panic("every fact was counted")
+    commonest = counts.values().max() else panic("a column has a value")
+    ascending = rarest.values().sorted()
     for text, count in counts {
-      rare = as_rare.get(count) else panic("every count was added")
-      if rare <= max_exceptions(compared) and 2 * count <= commonest {
-        odd[Fact { column, aspect, text }] = F64(compared) / F64(rare)
+      as_rare = ascending.partition_point(each => each <= count)
+      if as_rare <= max_exceptions(compared) and 2 * count <= commonest {
+        odd[Fact { column, aspect, text }] = F64(compared) / F64(as_rare)
       }
     }
   }
@@ -240,6 +237,37 @@ fn odd_facts(tally: Tally, siblings: Int) -> Map<Fact, F64> {
   found = Set.of(odd.keys())
   odd.retain((fact, _) => fact == fact.plain() or not found.has(fact.plain()))
   odd
+}
+
+// For each column that may have an odd value, returns how many have each sibling's rarest value
+// there, by that sibling's index. So a sibling counts once, however many rare values it has.
+fn Survey.rarest_counts(
+  self,
+  tally: Tally,
+  indexes: [Int],
+) -> Map<(Column, Aspect), Map<Int, Int>> {
+  var rarest = Map<(Column, Aspect), Map<Int, Int>>()
+  for (column, aspect), counts in tally {
+    if aspect is :title_under(_) | :nothing_under(_) { continue }
+    if has_norm_and_rarity(counts.values(), indexes.size) { rarest[(column, aspect)] = Map() }
+  }
+
+  for index in indexes {
+    for fact in @facts[index] {
+      key = (fact.column, fact.aspect)
+      edit by_index = rarest.get(key) else continue
+      count = tally.get(key)?.get(fact.text) else panic("every fact was counted")
+      edit least = by_index.get_or_insert(index, count)
+      least = min(least, count)
+    }
+  }
+
+  rarest
+}
+
+fn has_norm_and_rarity(counts: [Int], siblings: Int) -> Bool {
+  counts.any(count => count * norm_ratio >= siblings)
+    and counts.any(count => count <= max_exceptions(siblings))
 }
 
 // Where a common value is looked for: a whole slot, or its part that's under one caption. It isn't
