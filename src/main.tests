@@ -508,3 +508,33 @@ test "the only exception gets a row, even if it has two rare values" with scenar
     ])
   })
 }
+
+// A `defaults` block and then 30 hosts, each with a port and the settings for its number.
+fn hosts_after_defaults(settings: fn(Int) -> Text) -> Text {
+  "defaults \{ port 22; user ops; }\n"
+    + List.filled_by(30, n => "host h{n} \{ port 22; {settings(n)} }\n").join("")
+}
+
+test "a defaults block doesn't change what the hosts are compared with" with scenarios {
+  added = hosts_after_defaults(n => match n {
+    10 => "user ops; root yes;"
+    20 => "user ops; debug on;"
+    else => "user ops;"
+  })
+
+  removed = hosts_after_defaults(n => if n == 10 { "" } else { "user ops;" })
+  with_tool(() => {
+    expect run_command("-r 6 -c 80", input: added) == success([
+      "95 entries (to see a fold: --open @LABEL)",
+      `defaults {port 22; user ops} # name defaults (unusual)`,
+      `host h0 {port 22; user ops} (1 of 29 alike)`,
+      `host h10 {port 22; user ops; root yes} # +root=yes`,
+      `host h20 {port 22; user ops; debug on} # +debug=on`,
+      "... 27 more alike [81 hidden @0+4] # host: 27 different",
+    ])
+
+    expect run_command("-r 6 -c 80", input: removed).stdout
+      .lines()
+      .has(`host h10 {port 22} # -user`)
+  })
+}
