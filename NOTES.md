@@ -25,6 +25,7 @@
     for it.
 11. A label names the same part of the file with or without line numbers.
 12. A here document's text never changes which entries a file has, and none of it is lost.
+13. A note's `+`, `-` and `~` compare a shape's example with the usual shape, never with a rarer one.
 
 ## Other rules
 - An entry is any member, list item, statement or block, at any depth. So a fold's count includes
@@ -38,6 +39,10 @@
 - Siblings get rows in this order: an example of each shape, those with unusual values, the other
   ones, and exact repeats. A shape's example is its first typical member. If every member of the
   usual shape is unusual, its example's note doesn't say so.
+- The usual shape for an example is the commonest among the siblings of its name and kind, whatever
+  else has that shape. Siblings that each have a name to themselves count as one name, but such an
+  example goes by the name that most of its shape have. If more siblings have its own shape than that
+  one, it isn't compared.
 - A value is unusual if its siblings have a norm, and at most one in ten has a value so rare. That
   counts siblings, however many rare values each has. In a group of 3 to 19, its sibling has to be
   the only exception. Values are compared by their path. Where a path repeats, they're also compared

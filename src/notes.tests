@@ -35,6 +35,11 @@ test "a rare shape says how it differs from the usual one" {
   expect note(`[{"a": 1, "b": 1}, {"a": 1, "b": 1}, {"a": 1, "b": "1"}]`, 2) == `~b="1"`
 }
 
+test "a rare shape is compared with the hosts' usual one, even if its example is the defaults" {
+  text = "defaults \{ port 22; root yes }\n" + "host \{ port 22 }\n".repeat(5)
+  expect note(text + "host \{ port 22; root yes }", 0) == "+root=yes"
+}
+
 test "an entry that can be seen is only marked where it's unusual" {
   expect note(hosts, each(0, 1), is_folded: false) == ""
   expect note(hosts, 2, is_folded: false) == "tls.on=no (unusual)"

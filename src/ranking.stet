@@ -20,7 +20,7 @@ pub data Family { kind: Kind, name: Text }
 // example is shown.
 pub data Group {
   family: Family,
-  usual_shape: Shape,  // the first of the family to be shown
+  usual_shape: Shape,  // the commonest in the family, unless more siblings have this group's own
   count: Int = 0,
   size: Int = 0,
   turn: Int = 0,
@@ -120,6 +120,7 @@ pub fn rank(parent: Place, shapes: Shapes) -> Ranking {
 
   // The first of each shape becomes its example, so the most typical goes first.
   siblings.sort_by(sibling => (sibling.is_repeat, sibling.surprise))
+  join_families(siblings, edit groups)
   Ranking { parent, siblings: in_order(siblings, groups), groups, survey }
 }
 
@@ -193,15 +194,11 @@ fn example_priority(sibling: Sibling, groups: Map<Shape, Group>) -> (Int, Int, I
 }
 
 fn group_by_shape(siblings: [Sibling]) -> Map<Shape, Group> {
-  var name_counts = Map<Text, Int>()
-  for sibling in siblings { name_counts.increment(sibling.place.entry.name) }
-
   var groups = Map<Shape, Group>()
   for sibling in siblings {
     entry = sibling.place.entry
-    name: Text = if name_counts.get(entry.name) == 1 { "" } else { entry.name }
     edit group = groups.get_or_insert(sibling.shape, Group {
-      family: Family { kind: entry.kind, name },
+      family: Family { kind: entry.kind, name: "" },
       usual_shape: sibling.shape,
     })
 
@@ -209,16 +206,79 @@ fn group_by_shape(siblings: [Sibling]) -> Map<Shape, Group> {
     group.size += entry.size
   }
 
+  groups
+}
+
+// Gives each group its family, its turn and its usual shape. The first sibling of each shape has to
+// be its example.
+fn join_families(siblings: [Sibling], edit groups: Map<Shape, Group>) {
+  census = Census(siblings)
+  for shape, edit group in groups { group.family = census.family_of(shape) }
+
   for _, family in groups.entry_list().group_by(member => member.value.family) {
-    family_turns = turns(family)
-    for (shape, turn) in family_turns {
+    for (shape, turn) in turns(family) {
       edit group = groups.get(shape) else panic("a family is made from the groups")
       group.turn = turn
-      group.usual_shape = family_turns[0].0
     }
   }
 
-  groups
+  commonest = census.commonest_shapes(groups)
+  for _, edit group in groups {
+    usual = commonest.get(group.family) else panic("every family was counted")
+    if usual.siblings >= group.count { group.usual_shape = usual.shape }
+  }
+}
+
+// Counts the members of each family, in all and by their shape. Several families may share a shape,
+// as a `defaults` block does with the hosts after it.
+type Census { sizes: Map<Family, Int> = Map(), by_shape: Map<Shape, Map<Family, Int>> = Map() }
+
+fn Census.new(siblings: [Sibling]) -> Census {
+  var name_counts = Map<Text, Int>(), census = Census {}
+  for sibling in siblings { name_counts.increment(sibling.place.entry.name) }
+
+  for sibling in siblings {
+    entry = sibling.place.entry
+    name: Text = if name_counts.get(entry.name) == 1 { "" } else { entry.name }
+    family = Family { kind: entry.kind, name }
+    census.sizes.increment(family)
+    census.by_shape.get_or_insert(sibling.shape, Map()).increment(family)
+  }
+
+  census
+}
+
+// A shape is in its first sibling's family. If that one has a name to itself, it's in the family
+// that has most of the shape, or else the larger.
+fn Census.family_of(self, shape: Shape) -> Family {
+  families = (@by_shape.get(shape) else panic("every shape was counted")).entry_list()
+  if not families[0].key.name.is_empty() { return families[0].key }
+  (families.max_by(each => (each.value, @size_of(each.key))) else panic("it has a first")).key
+}
+
+fn Census.size_of(self, family: Family) -> Int {
+  @sizes.get(family) else panic("every family was counted")
+}
+
+// How many of one family's members have a shape, and how many of all the siblings do.
+data Share { shape: Shape, members: Int, siblings: Int, turn: Int }
+
+fn Share.is_commoner(self, other: Share) -> Bool {
+  (@members, @siblings, -@turn) > (other.members, other.siblings, -other.turn)
+}
+
+fn Census.commonest_shapes(self, groups: Map<Shape, Group>) -> Map<Family, Share> {
+  var commonest = Map<Family, Share>()
+  for shape, families in @by_shape {
+    group = groups.get(shape) else panic("every sibling's shape has a group")
+    for family, members in families {
+      share = Share { shape, members, siblings: group.count, turn: group.turn }
+      edit best = commonest.get_or_insert(family, share)
+      if share.is_commoner(best) { best = share }
+    }
+  }
+
+  commonest
 }
 
 // Within a family, the main shapes (commonest first) take turns with the others (rarest first). So
