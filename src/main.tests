@@ -538,3 +538,23 @@ test "a defaults block doesn't change what the hosts are compared with" with sce
       .has(`host h10 {port 22} # -user`)
   })
 }
+
+test "a backslash that joins lines reads as a space, except in quotes" with scenarios {
+  input = "a 1;\n\\\nb 2;\nallow lan \\\n  vpn;\nc x\\\ny;\nd \"p \\\nq\";\n"
+  with_tool(() => {
+    expect run_command("-n -r 10 -c 80", input: input)
+      == success(["5 entries", "1 a 1", "3 b 2", "4 allow lan vpn", "6 c x y", `8 d "p \\nq"`])
+    expect run_command("--find 'lan vpn'", input: input)
+      == success(["1 match", "4 in @0: allow lan vpn"])
+  })
+}
+
+test "a host isn't unusual for wrapping a statement" with scenarios {
+  input = "host \{ allow lan vpn; }\n".repeat(11) + "host \{ allow lan \\\n  vpn; }\n"
+  with_tool(() => {
+    expect run_command("-r 3", input: input) == success([
+      `host {allow lan vpn} (1 of 12 alike)`,
+      "... 11 more alike [22 hidden @0+1] # exact repeats",
+    ])
+  })
+}
