@@ -26,6 +26,7 @@
 11. A label names the same part of the file with or without line numbers.
 12. A here document's text never changes which entries a file has, and none of it is lost.
 13. A note's `+`, `-` and `~` compare a shape's example with the usual shape, never with a rarer one.
+14. Wrapping a statement between its words with a backslash changes nothing but line numbers.
 
 ## Other rules
 - An entry is any member, list item, statement or block, at any depth. So a fold's count includes
@@ -87,8 +88,12 @@
   `--format` for each dialect. README.md lists its guesses.
 - In blocks, a statement ends with a semicolon or with its line. In a file that has semicolons, it
   runs on over lines that are indented further, or by another mix of tabs and spaces, and lead to a
-  semicolon or a brace. `name = value` never takes in the next block's title. A backslash joins two
-  lines. `include` isn't followed.
+  semicolon or a brace. `name = value` never takes in the next block's title. `include` isn't
+  followed.
+- In blocks, a backslash that's last on its line joins it to the next. It, its line break and any
+  spaces around them read as one space, and the joined line has the first one's indentation. An entry
+  starts at its first word. Inside quotes and here documents the text stays as written, and a comment
+  still ends with its line. A `'` is only a quote at the start of a word, outside any brackets.
 - In blocks, `//` or `/*` begins a comment at the start of a line or an entry. After a word on the
   same line it needs a space or a `*` next, since paths such as `/*.conf` begin so too.
 - In blocks, `name = [` opens a list, unless it's an address with a port, such as `[::1]:80`.

@@ -5,12 +5,13 @@
 //     name = words…        a statement, and `= { … }` is a block
 //     name = [a, b]        a list
 import scan { Scanner }
-import ./block_words { Context, margin_at, read_word, read_words, skip_gap, skip_quoted }
+import ./block_words {
+  Context, margin_at, read_space, read_word, read_words, skip_gap, skip_quoted,
+}
 import ./entries { Entry, Source, max_nesting }
 
 const name_bytes = ascii_set_where(c => c.is_letter() or c.is_digit() or "_-.".has(c))
 const address_bytes = ascii_set_where(c => c.is_letter() or c.is_digit() or ":.%".has(c))
-const blanks = ascii_set(" \t")
 
 // `closer` is empty for the file itself.
 table Container | closer: Str | context: Context {
@@ -22,7 +23,13 @@ table Container | closer: Str | context: Context {
 }
 
 // One reading of the file. `starts` has the offset of each entry so far, by its number.
-data Pass { may_run_on: Bool, saw_semicolon: Bool = false, starts: List<Size> = [0] }
+// `new_line` is the offset of the last line to begin between entries, apart from joined ones.
+data Pass {
+  may_run_on: Bool,
+  saw_semicolon: Bool = false,
+  starts: List<Size> = [0],
+  new_line: Size = 0,
+}
 
 pub fn parse(text: Str) -> Entry {
   (root, _) = take read_file(text, may_run_on: text.has(';'))
@@ -56,7 +63,7 @@ fn read_children(
   start = input.offset()
   var children = List<Entry>()
   loop {
-    skip_gap(edit input)
+    pass.new_line = skip_gap(edit input) else pass.new_line
     if input.is_at_end() {
       if container is :file { return children }
       fail input.error_at(start - 1, "this is never closed by a {container.closer}")
@@ -93,7 +100,7 @@ fn read_entry(edit input: Scanner, surrounding: Context, depth: Int, edit pass: 
 
   read_words(edit input, context, edit words)
   if not context.ends_at_comma and input.peek_byte() == '\n' {
-    read_continuation(edit input, context, pass.may_run_on, start, edit words)
+    read_continuation(edit input, context, pass, start, edit words)
   }
 
   is_block = input.eat("\{")
@@ -111,11 +118,12 @@ fn read_container(edit input: Scanner, name: Str, depth: Int, edit pass: Pass) -
   var ahead = input
   is_list = not starts_with_address(ahead) and ahead.eat("[")
   if not (is_list or ahead.eat("\{")) or starts_with_for(ahead) { return none }
-  earlier_entries = pass.starts.size
+  (earlier_entries, earlier_line) = (pass.starts.size, pass.new_line)
   children =
     read_children(edit ahead, if is_list { :list } else { :value_block }, depth + 1, edit pass)
   if starts_with_operator(ahead) {
     pass.starts.truncate(earlier_entries)
+    pass.new_line = earlier_line
     return none
   }
 
@@ -126,14 +134,18 @@ fn read_container(edit input: Scanner, name: Str, depth: Int, edit pass: Pass) -
 // HCL's `[for k, v in m : v]` is one expression.
 fn starts_with_for(input: Scanner) -> Bool {
   var ahead = input
-  skip_gap(edit ahead)
-  if not ahead.eat("for ") or ahead.eat_while(name_bytes).is_empty() { return false }
-  ahead.eat(",") or ahead.eat(" in ")
+  _ = skip_gap(edit ahead)
+  if not ahead.eat("for") or read_space(edit ahead) != " " { return false }
+  if ahead.eat_while(name_bytes).is_empty() { return false }
+  if ahead.eat(",") { return true }
+  read_space(edit ahead) == " " and ahead.eat("in") and read_space(edit ahead).starts_with(" ")
 }
 
 // These make an expression of the brackets before them, as in `[1, 2][i]`.
 fn starts_with_operator(input: Scanner) -> Bool {
-  ["[", ".", " ==", " !="].any(operator => input.rest.starts_with(operator))
+  var ahead = input
+  if ahead.eat("[") or ahead.eat(".") { return true }
+  read_space(edit ahead) == " " and (ahead.eat("==") or ahead.eat("!="))
 }
 
 // The brackets of `[::1]:80` aren't a list's.
@@ -159,9 +171,9 @@ fn read_assigned_name(edit input: Scanner) -> Text? {
   }
 
   name = ahead.text_since(input.offset())
-  ahead.skip_while(blanks)
+  _ = read_space(edit ahead)
   if name.is_empty() or not (ahead.eat("=>") or ahead.eat("=")) { return none }
-  ahead.skip_while(blanks)
+  _ = read_space(edit ahead)
   input = ahead
   name
 }
@@ -172,17 +184,17 @@ fn read_assigned_name(edit input: Scanner) -> Text? {
 fn read_continuation(
   edit input: Scanner,
   context: Context,
-  may_run_on: Bool,
+  pass: Pass,
   start: Size,
   edit words: List<Text>,
 ) {
-  margin = margin_at(input.text, start)
+  margin = margin_at(input.text, start, pass.new_line)
   var ahead = input, more = List<Text>(), line_context = context
   while ahead.peek_byte() == '\n' {
-    skip_gap(edit ahead)
+    new_line = skip_gap(edit ahead) else panic("it started at a line's end")
 
     // A tab may have any width, so another mix of tabs and spaces counts as further.
-    if may_run_on and not margin.starts_with(margin_at(ahead.text, ahead.offset())) {
+    if pass.may_run_on and not margin.starts_with(margin_at(ahead.text, ahead.offset(), new_line)) {
       if line_context is :directive and starts_with_assignment(ahead) { line_context = :loose }
       read_words(edit ahead, line_context, edit more)
     }

@@ -99,7 +99,17 @@ test "quotes in here documents don't hide a file's only semicolon" {
 }
 
 test "a backslash joins lines that end with CR LF" {
-  expect read("a 1 \\\r\n  2\r\nb") == "a<1 \\\n 2> b<>"
+  expect read("a 1 \\\r\n  2\r\nb") == "a<1 2> b<>"
+}
+
+test "a backslash joins nothing if it's escaped, in a comment or not last on its line" {
+  expect read("a b\\\\\nc \\ \nd \\") == `a<b\\> c<\ > d<\>`
+  expect read("# C:\\\n  a 1\n  b 2;") == "a<1> b<2>"
+  expect read("a 1 # C:\\\n  2;") == "a<1 2>"
+}
+
+test "a joining backslash counts as the space after a comment's opening" {
+  expect read("a /*\\\nb */ 1") == "a<1>"
 }
 
 test "in a file that has an LF, a CR by itself doesn't end a line" {

@@ -1,8 +1,10 @@
 // Reads the words, quotes and comments of a file of brace-delimited blocks.
 import scan { Scanner }
 
+const join = "\\\n"
 const blanks = ascii_set(" \t\r")
 const spaces = ascii_set(" \t\r\n")
+const spaces_and_joins = ascii_set(" \t\r\n\\")
 const word_ends = ascii_set(" \t\r\n;\{}")
 const marker_bytes = ascii_set_where(c => c.is_letter() or c.is_digit() or c == '_')
 const operand_ends = ascii_set_where(c => marker_bytes.has(c) or ")]<".has(c))
@@ -20,11 +22,28 @@ pub table Context | has_expressions: Bool | ends_at_comma: Bool {
   item            | true                  | true   // ports = [80, 443]
 }
 
-// Skips to the start of the next entry, or to the end of the file.
-pub fn skip_gap(edit input: Scanner) {
+// Reads any blanks. If they have a backslash that joins lines, they all read as one space.
+pub fn read_space(edit input: Scanner) -> Str {
+  var space = input.eat_while(blanks)
+  while input.eat(join) {
+    input.skip_while(blanks)
+    space = " "
+  }
+
+  space
+}
+
+// Skips to the start of the next entry, or to the end of the file. Returns where the last new line
+// on the way starts, not counting one that's joined.
+pub fn skip_gap(edit input: Scanner) -> Size? {
+  var new_line: Size? = none
   loop {
-    input.skip_while(spaces)
-    if not skip_comment(edit input, is_between_words: false) { return }
+    _ = read_space(edit input)
+    if input.eat("\n") {
+      new_line = input.offset()
+    } else if not skip_comment(edit input, is_between_words: false) {
+      return new_line
+    }
   }
 }
 
@@ -32,7 +51,10 @@ pub fn skip_gap(edit input: Scanner) {
 fn skip_comment(edit input: Scanner, is_between_words: Bool) -> Bool {
   start = input.offset()
   third = input.rest.get(2) else ' '
-  may_be_path = is_between_words and not spaces.has(third) and third != '*'
+  may_be_path = is_between_words
+    and not spaces.has(third)
+    and third != '*'
+    and not input.rest.bytes[2..].starts_with(join)
   if input.eat("#") or (not may_be_path and input.eat("//")) {
     _ = input.eat_until('\n')
   } else if not may_be_path and input.eat("/*") {
@@ -47,7 +69,7 @@ fn skip_comment(edit input: Scanner, is_between_words: Bool) -> Bool {
 pub fn read_words(edit input: Scanner, context: Context, edit words: List<Text>) {
   var is_conditional = false, is_operand = false
   loop {
-    input.skip_while(blanks)
+    _ = read_space(edit input)
     if skip_comment(edit input, is_between_words: true) { continue }
     word = read_word(edit input, context, is_operand)
     if word.is_empty() { return }
@@ -75,11 +97,13 @@ pub fn read_word(edit input: Scanner, context: Context, is_operand: Bool) -> Tex
   while input.peek_byte() is some(byte) {
     if open_brackets == 0 {
       if word_ends.has(byte) or (byte == ',' and context.ends_at_comma) { break }
-      if byte == ']' and context is :item { break }
+      if (byte == ']' and context is :item) or input.rest.starts_with(join) { break }
     } else {
       kept = input.text_since(kept_from)
-      if skip_inner_comment(edit input) {
+      space = read_space(edit input)
+      if not space.is_empty() or skip_inner_comment(edit input) {
         word.add(kept)
+        word.add(space)
         kept_from = input.offset()
         continue
       }
@@ -117,7 +141,7 @@ fn skip_inner_here_document(edit input: Scanner, context: Context, is_in_bracket
   if context is :directive { return false }
   before = input.text[..input.offset()]
   if not is_in_brackets and ends_with_operand(before) { return false }
-  must_end = is_in_brackets and not ends_with_operand(before.trim_end())
+  must_end = is_in_brackets and not ends_with_operand(before.trim_chars(spaces_and_joins))
   skip_here_document(edit input, must_end)
 }
 
@@ -215,8 +239,14 @@ fn skip_here_document(edit input: Scanner, must_end: Bool) -> Bool {
   false
 }
 
-// Returns the indentation of the line that has this offset.
-pub fn margin_at(text: Str, offset: Size) -> Str {
-  start = (text.bytes[..offset].find_last('\n') else -1) + 1
+// Returns the indentation of the line that has this offset, or of the first that it's joined to. A
+// comment may end with a backslash too, so it's told of an earlier line that isn't joined.
+pub fn margin_at(text: Str, offset: Size, new_line: Size) -> Str {
+  var start = line_start(text, offset)
+  while start > new_line and text[..start].ends_with(join) { start = line_start(text, start - 1) }
   text[start..text.bytes.skip(start, blanks)]
+}
+
+fn line_start(text: Str, offset: Size) -> Size {
+  (text.bytes[..offset].find_last('\n') else -1) + 1
 }

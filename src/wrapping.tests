@@ -10,7 +10,7 @@ table Part    | text: Str {
   paths       | "^include~/*.conf~//a~/* b */~c~# d \\"
   runs_on     | "^log~a~\n  b~c\n  d;"
   shared_line | "^a~1;~^b~2\n c~3;"
-  two_lines   | " ^a~1;~^b~2\n ^c~3;"
+  two_lines   | ";\n ^a~1;~^b~2\n ^c~3;"
   block       | "^location~=~/a~\{~^deny~all;~}"
   brace_below | "^zone~a~\n\{\n}"
   assignment  | "^a~=~1~+~2"
@@ -19,6 +19,7 @@ table Part    | text: Str {
   call        | "^a~=~f(~1,~/* b */~\{~c~=~\"d \\\n e\"~})"
   conditional | "^a~=~on~?~\{~b~=~1~}~:~\{}"
   comparison  | "^a~=~[1]~==~b"
+  index       | "^a~1;~^b~=~[\n1][0]\n c;"
   for_list    | "^a~=~[~for~k~in~m~:~k~]"
   for_object  | "^a~=~\{~for~k,~v~in~m~:~k~=>~v~}"
   shift       | "^a~=~(1~<<4\n)"
