@@ -558,3 +558,15 @@ test "a host isn't unusual for wrapping a statement" with scenarios {
     ])
   })
 }
+
+test "JSON names that differ in a lone surrogate aren't exact repeats" with scenarios {
+  input = "[" + `{"\ud800":1},`.repeat(28) + `{"\uD800":1},{"\ud801":1}]`
+  with_tool(() => {
+    expect run_command("-r 5 -c 80", input: input) == success([
+      "60 entries (to see a fold: --open @LABEL)",
+      `[0] {"\ud800": 1} (1 of 29 alike)`,
+      `[29] {"\ud801": 1}`,
+      "... 28 more alike [56 hidden @0+2] # exact repeats",
+    ])
+  })
+}
