@@ -24,3 +24,29 @@ test "nesting is read up to the limit" {
     ..,
   }
 }
+
+// A high surrogate and a low one may meet, and then they're one character.
+table Piece   | text: Str {
+  letter      | "a"
+  escaped     | `\u0061`
+  high        | `\ud800`
+  other_high  | `\uDBFF`
+  low         | `\udc00`
+  replacement | "\u{fffd}"
+  its_escape  | `\uFFFD`
+  lookalike   | `\\ud800`
+  controls    | `\"\n\u007F\u2028`
+}
+
+test "a name is written like a string with the same text, so none of it is lost" (
+  names: List<List<Piece>>,
+) {
+  strings = names.map(pieces => "\" {pieces.map(piece => piece.text).join("")}\"")
+  members = strings.map(text => "# \"a\",\n{text}: [/* [ */ \{{text}: {text}}, [],],")
+  root = parse("\{{members.join("")}}")
+  expect root.children.size == names.size
+  for outer in root.children {
+    inner = outer.children[0].children[0]
+    expect outer.name == inner.value and inner.name == inner.value
+  }
+}
