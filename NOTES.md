@@ -84,6 +84,7 @@
 - A file is JSON if it starts with `[`, `{"` or `{}`, apart from spaces and comments, but not if it
   starts with a `[section]`. JSON may have `#`, `//` and `/*` comments, trailing commas and repeated
   names.
+- A lone surrogate in a JSON name or string is shown as its escape, in lower case, as in `"\ud800"`.
 - There's one block syntax, the common ground of nginx, BIND, dhcpd, Junos and HCL, with no
   `--format` for each dialect. README.md lists its guesses.
 - In blocks, a statement ends with a semicolon or with its line. In a file that has semicolons, it

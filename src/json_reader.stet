@@ -26,7 +26,8 @@ pub fn parse(file: Str) -> Entry {
     fail scan.new(text).error_at(e.offset else 0, message)
   }
 
-  to_entry("", document.root())
+  var walk = Walk { text }
+  walk.to_entry("", document.root())
 }
 
 pub fn parse_with_lines(file: Str) -> Source {
@@ -87,19 +88,34 @@ fn without_hash_comments(text: Str) -> Text {
   }
 }
 
-fn to_entry(take name: Text, node: json.Node) -> Entry {
+// Makes the entries of a valid text, in the file's order. `starts` is empty until it's needed.
+type Walk { text: Str, next_number: Int = 0, starts: List<Size> = [] }
+
+fn Walk.to_entry(edit self, take name: Text, node: json.Node) -> Entry {
+  @next_number += 1
   match node.value() {
     :null => Entry(:null, name, "null")
     :bool(value) => Entry(:boolean, name, "{value}")
     :number(digits) => Entry(:number, name, digits)
     :text(_) => Entry(:string, name, node.json())
-    :list(items) => Entry(:list, name, children: items.map(item => to_entry("", item)))
+    :list(items) => Entry(:list, name, children: items.map(item => @to_entry("", item)))
     :object(members) => {
-      children = members.map(member => to_entry(written_name(member.name), member.value))
+      children = members.map(member => @to_entry(@next_name(member.name), member.value))
       Entry(:object, name, children: children)
     }
     :missing | :raw => panic("the whole document was parsed, and no name was looked up")
   }
+}
+
+// The library turns a name's lone surrogate into U+FFFD, though it keeps a value's. So such a name
+// is read again from the text, as a value.
+fn Walk.next_name(edit self, decoded: Str) -> Text {
+  if not decoded.contains("\u{fffd}") { return written_name(decoded) }
+  if @starts.is_empty() { @starts = entry_starts(@text) }
+  var input = scan.new(@text[@starts[@next_number]..])
+  _ = skip_quoted(edit input, may_span_lines: false)
+  name = json.parse(input.text_since(0)) catch _ { panic("a member starts with a valid string") }
+  name.root().json()
 }
 
 // Quotes a name unless it's one plain word, so that it can't be taken for the overview's own text.
