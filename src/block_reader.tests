@@ -70,6 +70,7 @@ test "a here document doesn't take in the line ending after its marker" {
 test "a shift, or a << in a plain word, doesn't begin a here document" {
   value = each("1<<4", "(1<<4\n)", "f(a[0] <<n\n)", "pw!<<x", "<<<x")
   expect read("a = {value}\nb = 1") == "a<{value}> b<1>"
+  expect read("a = (1<<4\n)\nb = [\n4\n]") == "a<(1<<4\n)> b<>list(<4>)"
   expect read("cat <<E\nx\nE") == "cat<<<E> x<> E<>"
 }
 

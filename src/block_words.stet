@@ -226,6 +226,7 @@ fn skip_here_document(edit input: Scanner, must_end: Bool) -> Bool {
   if not (ahead.eat("<<-") or ahead.eat("<<")) { return false }
   marker = ahead.eat_while(marker_bytes)
   if marker.is_empty() or not ahead.eat_until('\n').is_blank() { return false }
+  if not must_end and marker[0].is_digit() { return false }  // It's a shift by a number.
   while ahead.eat("\n") {
     ahead.skip_while(blanks)
     var end = ahead
