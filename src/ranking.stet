@@ -241,8 +241,11 @@ fn Census.new(siblings: [Sibling]) -> Census {
     entry = sibling.place.entry
     name: Text = if name_counts.get(entry.name) == 1 { "" } else { entry.name }
     family = Family { kind: entry.kind, name }
-    census.sizes.increment(family)
     census.by_shape.get_or_insert(sibling.shape, Map()).increment(family)
+  }
+
+  for _, families in census.by_shape {
+    for family, members in families { census.sizes.get_or_insert(family, 0) += members }
   }
 
   census

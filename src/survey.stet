@@ -252,6 +252,7 @@ fn Survey.rarest_counts(
     if has_norm_and_rarity(counts.values(), indexes.size) { rarest[(column, aspect)] = Map() }
   }
 
+  if rarest.is_empty() { return rarest }
   for index in indexes {
     for fact in @facts[index] {
       key = (fact.column, fact.aspect)
@@ -308,6 +309,7 @@ fn Survey.lacks(self, tally: Tally, indexes: [Int]) -> List<(Int, Fact)> {
     }
   }
 
+  if wanted.is_empty() { return lacks }
   texts = Set.of(wanted.map((_, fact) => copy fact.text))
   for index in indexes {
     values =
