@@ -84,6 +84,30 @@ def test_firewall():
         assert overview("rules.tf", 6, 100) == output
 
 
+def test_odd_hosts():
+    rare = {5: "".join(f"allow ip{k};" for k in range(20_000)), 60: "allow all;"}
+
+    def host(n):
+        allow = rare.get(n, "allow vpn;" * (n % 2))
+        space = " \\\n    " if n == 3 else " "
+        return (
+            f"host h{n} {{\n  allow lan{space}dmz; {allow} {'root yes;' * (n == 10)}\n"
+            f"  boot = f(<<E\n#!/bin/{'zsh' if n == 17 else 'sh'}\nrm /*\nE\n)\n"
+            "  at / { to a; }\n  at /api { to a; auth on; }\n"
+            f"  at /admin {{ to a; {'auth on;' * (n != 88_888)} }}\n}}\n"
+        )
+
+    save("hosts.conf", host(0).replace("host h0", "defaults") + "".join(map(host, range(100_000))))
+    output = overview("hosts.conf", 24, 200)
+    for n, remark in [(10, "+root=yes"), (17, "zsh"), (60, "allow=all (unusual)"),
+                      (88_888, "at.auth lacks on with at=/admin (unusual)")]:
+        assert re.search(rf"^host h{n} .*# .*{re.escape(remark)}", output, re.M), output
+    assert overview("hosts.conf", 5, 80, find="lan dmz").startswith("100,001 matches")
+
+    save("names.json", "[" + '{"\\ud800":1},' * 100_000 + '{"\\ud801":1}]')
+    assert '[100000] {"\\ud801": 1}' in overview("names.json", 5, 80)
+
+
 def test_deepest():
     chain = '{"a":' * 9999 + "1" + "}" * 9999
     save("deep.json", f"[{chain}, {chain}, {chain.replace('1', '2')}]")
@@ -150,6 +174,7 @@ test_json(100_000)
 test_json(1_500)  # This is the spec's twenty thousand lines.
 test_blocks()
 test_firewall()
+test_odd_hosts()
 test_deepest()
 test_search()
 test_line_numbers()
