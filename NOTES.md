@@ -6,12 +6,15 @@
   the shape to have the value.
 
 ## Rules that must always hold
+Counts, lines and matches are those of the entries as they're read. README.md's limits say where a
+dialect means something else.
+
 1. The overview never has more rows, or wider rows, than I gave it.
 2. Every fold tells me exactly how many entries it hides: what's shown and what's hidden add up to
    the whole file. A search adds up to its matches instead.
 3. I never see a second example of a shape while a sibling with a unique shape is hidden.
-4. A fold's label opens just what that fold hid, at any terminal size, and following the labels
-   reaches every entry.
+4. A fold's label opens just what that fold hid, at any terminal size, until the file is edited.
+   Following the labels reaches every entry.
 5. Nothing in the file can send control codes to my terminal.
 6. When a note says that a sibling lacks a value, it does lack it at that path, in the block or
    record that the note names if it names one, and nearly all of its shape have it there.
@@ -48,7 +51,8 @@
   counts siblings, however many rare values each has. In a group of 3 to 19, its sibling has to be
   the only exception. Values are compared by their path. Where a path repeats, they're also compared
   by the nearest block's title, a listed record's first member, or a statement's first word, among
-  the siblings that have a value there.
+  the siblings that have a value there. Of several plain siblings with the same unusual value, only
+  the first few may be marked.
 - Among three or more siblings of one shape, a value is common at a path if at most one in ten lack
   it there, whatever the order. Those that lack any common value at that path are unusual, if
   together they're at most one in ten. In a group of 3 to 19, "one in ten" means one. They rank like
@@ -63,7 +67,7 @@
   together. The remark is left out wherever a plain `lacks` would be, or if the note has the plain
   one for that value. Otherwise each block that lacks the value gets a remark.
  32 columns of a value, from near where it differs from the others. A range
-  of numbers is given only if its ends are certain.
+  of numbers is given only if its ends are certain as decimals, which is how a version is read too.
 - Exact repeats stay folded unless all of them fit, or their fold is opened.
 - An entry that fits on one row is shown whole, though an example may be opened or folded to leave
   room for "1 of N alike". Indentation takes at most a third of the columns, and what's deeper is
@@ -82,11 +86,12 @@
   those lines. Any other CR ends no line: it's a space between words, and is kept inside a value.
   In JSON it does end a `//` comment.
 - A file is JSON if it starts with `[`, `{"` or `{}`, apart from spaces and comments, but not if it
-  starts with a `[section]`. JSON may have `#`, `//` and `/*` comments, trailing commas and repeated
-  names.
+  starts with a `[section]` whose name is just letters, `_` and `-`. JSON may have `#`, `//` and `/*`
+  comments, trailing commas and repeated names. A `#` comment is refused between a `//` comment that a
+  lone CR ended and the next LF.
 - A lone surrogate in a JSON name or string is shown as its escape, in lower case, as in `"\ud800"`.
 - There's one block syntax, the common ground of nginx, BIND, dhcpd, Junos and HCL, with no
-  `--format` for each dialect. README.md lists its guesses.
+  `--format` for each dialect. README.md's limits give its known wrong guesses.
 - In blocks, a statement ends with a semicolon or with its line. In a file that has semicolons, it
   runs on over lines that are indented further, or by another mix of tabs and spaces, and lead to a
   semicolon or a brace. `name = value` never takes in the next block's title. `include` isn't
@@ -96,19 +101,22 @@
   starts at its first word. Inside quotes and here documents the text stays as written, and a comment
   still ends with its line. A `'` is only a quote at the start of a word, outside any brackets.
 - In blocks, `//` or `/*` begins a comment at the start of a line or an entry. After a word on the
-  same line it needs a space or a `*` next, since paths such as `/*.conf` begin so too.
+  same line it needs a space before it, and a space or a `*` next, since paths such as `/*.conf`
+  begin so too.
 - In blocks, `name = [` opens a list, unless it's an address with a port, such as `[::1]:80`.
 - In blocks, an HCL expression is one value, even if it has lists or objects in it: a call, a
-  conditional, a `for`, an index or a string with `${…}`.
+  conditional, a `for`, an index or a string with `${…}`. README.md's limits give the layouts of a
+  conditional or a `for` that are split, and the keys whose lists and objects are misread.
 - A here document can be anywhere in what follows `name =`, but not in a plain statement such as
   `cat <<E`. One that never reaches its marker is a mistake, unless its `<<` could be a shift or part
   of a word, as in `(1 <<4` or `pw!<<x`.
-- Comments aren't entries, and aren't shown.
+- Comments aren't entries, and aren't shown. A `;` never begins one.
 - A file that's nested more than 10,000 levels deep is refused.
 
 ## Other rules, for `--find`
 - An entry's own text has the overview's quotes and escapes, so `\n` finds a line break in a value.
-  A JSON file that's just one plain value has no entries, and so no matches.
+  It has no assignment's `=`, and none of a container's brackets.
+- A JSON file that's just one plain value has no entries, and so no matches.
 - An entry's line is that of its name, or of its value if it has none. Lines are counted as in errors.
 - Matches get rows in this order: the first of each shape, rarest shape first, even across parents;
   the first of each own text that has no row yet, rarest text first; and the rest. Ties, and the

@@ -77,8 +77,9 @@ search has its lines already, so the option changes nothing there.
 ## Finding a setting
 
 `--find TEXT` (`-f`) shows the entries that have TEXT in their own name and value, at any depth. It
-ignores the case of A to Z, has no patterns and skips comments. Write TEXT as the overview would, as
-in `listen 443` or `port: 80`, and join one that starts with a dash, as in `--find=-Xmx`.
+ignores the case of A to Z, has no patterns and skips comments. Write a name and a value as the
+overview would, as in `listen 443` or `port: 80`, and join a TEXT that starts with a dash, as in
+`--find=-Xmx`.
 
 ```
 $ tmp/glance examples/sites.conf --find listen --rows 5 --columns 80
@@ -100,23 +101,62 @@ Rare shapes get rows first, and then rare texts. With a label from the overview,
 
 ## Limits
 
-- All dialects of blocks are read by one syntax. It makes four guesses that can give wrong counts
-  without warning:
-  - A line that starts with `/*.php` begins a comment, which hides all up to the next `*/`.
-  - `a 1 //b; c` and `a 1# b; c` have no comment, so `c` is a statement.
-  - A statement that runs on over lines that aren't indented further is read as several.
-  - The bracket in `location = /a( {` or `password = a(b` takes in all up to the next `)`.
+All dialects of blocks are read by one syntax, which has to guess. The first three kinds below can
+hide or invent entries, usually without warning.
+
+**Comments**
+- A line that starts with `/*.php` begins a comment, which hides all up to the next `*/`.
+- These aren't comments, so their text is read as settings: `a 1 //b`, one that touches the word before
+  it (`1# b`, `80// b`, `none/* b */`), and one that starts with `;`, as in krb5.conf.
+
+**Where a statement ends**
+- A statement that runs on over lines that aren't indented further is read as several. A `;` comment
+  can make one statement of the indented lines before it.
+- The bracket in `location = /a( {` or `password = a(b` takes in all up to the next `)`, and
+  `dir = C:\logs\` takes in the next line.
+- The braces of Caddy's `https://{host}{uri}` open blocks.
+
+**HCL and its relatives**
+- A conditional is split up if it's a list's item and a line starts with its `?` or `:`, or if its `:`
+  touches an object, as in `{a = 1}: {a = 2}`. So is a `for` with a line break just after that word.
+- In an object, a list after `key:` is one value. An object after `key:` or `(key) =` isn't split at
+  its commas, and nor is a bare `{a: 1, b: 2}`.
+- A `[` on the line after its `=` doesn't open a list.
+
+**Files that are refused as bad JSON**
+- One that starts with a section whose name has a digit, a dot or a space, such as `[db1]`. Use
+  `--format blocks`.
+- JSON with a `#` comment after a `//` comment that a lone CR ended, before the next LF.
+
+**Odd siblings that can stay folded**
 - A section with over 100 differently named plain values is taken for a lookup table. A lone setting
-  there isn't a unique shape, and may be folded.
+  there isn't a unique shape.
+- An odd item in a list, or among repeated statements, is missed where the siblings have no common one.
+- Order doesn't count, so a host whose `allow` and `deny` are swapped is "alike".
+- A value that's missing from a block is missed unless nearly all the siblings have it in that block.
+
+**Notes**
+- Of several plain values that are equally unusual, only the first few may say so.
+- A fold's note leaves out a value that all of the fold has, even if no row shows it.
+- Versions are ranged as decimals, as in `1.10 to 1.9`.
+- A dot in a name looks like a path, so `"log.level"` in place of `level` in `log` gets a `~`.
+
+**Searches**
+- Text that's copied from the file may not match. `port = 80` and `id=1` are found as `port 80` and
+  `id 1`, and a character that's shown as an escape, such as `\u3000`, by that escape. TEXT has to be
+  UTF-8, even for a Latin-1 file.
+- A container's brackets aren't part of its text, so `tags: []` is found as `tags`.
+
+**Labels and size**
+- After an edit to the file, an old label may open another part.
 - A container's cut title has no label. More `--columns` shows all of it.
-- An odd item in a list, or among repeated statements, can still be missed where the siblings have
-  no common one.
 - A statement's own text can look like a fold.
+- A run takes about 35 times the file's size in memory.
 
 ## What's proved, and what isn't
 
 The proofs of the overview and of a search start from the entries that were read. That those are the
-file's entries, with their true lines, is only tested, and REVIEWS.md has cases where they aren't.
+file's entries, with their true lines, is only tested, and "Limits" has cases where they aren't.
 Which entries have the same shape is only tested too. So are speed, and that a run doesn't crash.
 
 **Proved of the overview,** for any label and any screen size, with or without line numbers:
@@ -161,6 +201,9 @@ counts is only tested. So is the heading's count.
 |-|-|
 | Both formats are read back as they were written | src/block_syntax.tests, src/model.tests |
 | HCL's expressions, untidy indentation and JSON's comments don't change the entries | src/expressions.tests, src/margins.tests, src/reader.tests |
+| A here document keeps all its text, anywhere in an expression, and that text changes no entry | src/expressions.tests |
+| Wrapping a statement with a backslash changes only line numbers | src/wrapping.tests |
+| A JSON name loses none of its text, even a lone surrogate | src/json_reader.tests |
 | Line ends don't change the entries or a mistake's position, and Latin-1 bytes are read as such | src/reader.tests, src/block_syntax.tests |
 | Each row's words, the shapes, and the numbers in "N more", "1 of N alike" and the heading | src/walkthrough.tests, from 2 rows and 40 columns up |
 | Following the labels comes to an end, and reaches every entry once | src/walkthrough.tests, src/rules.tests |
@@ -171,7 +214,9 @@ counts is only tested. So is the heading's count.
 | A screen that's too narrow is told a width that's enough | src/rules.tests, src/cut_values.tests, src/search_model.tests |
 | A note's names, ranges and missing items are true, and it shows where long values differ | src/true_notes.tests |
 | One changed setting among many hosts gets a row and a note | src/planted.tests |
-| A note says `lacks` just where the sibling lacks a value that nearly all of its shape have, and such siblings get rows before ordinary ones | src/lacking.tests |
+| A note says `lacks` just where the sibling lacks a value that nearly all of its shape have, and such siblings get rows before ordinary ones | src/lacking.tests, src/lacking_under.tests |
+| "One in ten" counts siblings, however many rare values each has | src/rare_values.tests |
+| `+`, `-` and `~` compare an example with the usual shape, and never with a rarer one | src/usual_shapes.tests |
 | What's kept for the notes doesn't grow with the depth that's opened | src/plan.tests |
-| The rest of the notes, the choice of unusual values, and how rows are shared among containers | examples in each module's tests |
+| The rest of the notes and of the choice of unusual values, and how rows are shared among containers | examples in each module's tests |
 | Files of up to 1.3 million lines, and a real terminal | test/large.py |

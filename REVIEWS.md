@@ -1,5 +1,7 @@
 # Reviews
 
+Every finding below is settled: it's either fixed, or among README.md's limits.
+
 ## 2027-01-07, at 0d2107c
 
 ### What was tried
