@@ -76,6 +76,9 @@ test "a shift, or a << in a plain word, doesn't begin a here document" {
 
 test "a here document's semicolon doesn't make the statement before it run on" {
   expect read("[s]\n  a = <<E\n  x;\n  E") == "[s]<> a<<<E\n  x;\n  E>"
+  expect read("a = 1\n  b (c\nd = <<E\n;\nE") == "a<1> b<(c> d<<<E\n;\nE>"
+  quoted = "\"$\{<<E\n\";\nE\n}\""
+  expect read("[s]\n  a = {quoted}") == "[s]<> a<{quoted}>"
 }
 
 test "a statement ends with its line, unless indented lines lead to a semicolon" {
@@ -139,6 +142,7 @@ test "a mistake is reported where it starts" {
   expect mistake("a \"b;") == "1:3 this quote is never closed"
   expect mistake("/* a") == "1:1 this comment is never closed"
   expect mistake("a = f(b") == "1:5 a bracket in this word is never closed"
+  expect mistake("a = 1\n  (b;") == "2:3 a bracket in this word is never closed"
   expect mistake("a = <<END\nb") == "1:5 this text never reaches its END"
   expect mistake("a = f(<<END\nb\n)") == "1:7 this text never reaches its END"
   expect mistake("\{".repeat(max_nesting)) == "1:10001 this is nested more than 10000 levels deep"
