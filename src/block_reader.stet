@@ -32,21 +32,34 @@ data Pass {
 }
 
 pub fn parse(text: Str) -> Entry {
-  (root, _) = take read_file(text, may_run_on: text.has(';'))
+  (root, _) = take read_file(text)
   root
 }
 
 pub fn parse_with_lines(text: Str) -> Source {
-  (root, starts) = take read_file(text, may_run_on: text.has(';'))
+  (root, starts) = take read_file(text)
   Source(root, text, starts)
 }
 
 // If every semicolon turns out to be in a value or a comment, the file is read again line by line.
-fn read_file(text: Str, may_run_on: Bool) -> (Entry, List<Size>) {
-  var input = scan.new(text), pass = Pass { may_run_on }
-  children = read_children(edit input, :file, 1, edit pass)
-  if may_run_on and not pass.saw_semicolon { return read_file(text, may_run_on: false) }
-  (Entry(:block, "", children: children), pass.starts)
+// Then a mistake that came of letting its statements run on doesn't count.
+fn read_file(text: Str) -> (Entry, List<Size>) {
+  var first = Pass { may_run_on: text.has(';') }, second = Pass { may_run_on: false }
+  root = read_root(text, edit first) catch mistake {
+    if not first.may_run_on or first.saw_semicolon { fail mistake }
+    by_lines = read_root(text, edit second) catch _ { fail mistake }
+    if second.saw_semicolon { fail mistake }
+    return (by_lines, second.starts)
+  }
+
+  if not first.may_run_on or first.saw_semicolon { return (root, first.starts) }
+  by_lines = read_root(text, edit second)
+  (by_lines, second.starts)
+}
+
+fn read_root(text: Str, edit pass: Pass) -> Entry {
+  var input = scan.new(text)
+  Entry(:block, "", children: read_children(edit input, :file, 1, edit pass))
 }
 
 // Starts just after the container's opening bracket.

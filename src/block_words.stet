@@ -151,7 +151,7 @@ fn ends_with_operand(text: Str) -> Bool {
 
 // Formats other than HCL may leave a `${` open, and then it's a plain string.
 fn skip_string(edit input: Scanner, context: Context, may_span_lines: Bool) -> Bool {
-  (context.has_expressions and skip_template(edit input, 0))
+  (context is not :directive and skip_template(edit input, 0))
     or skip_quoted(edit input, may_span_lines)
 }
 

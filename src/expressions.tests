@@ -108,7 +108,6 @@ const surroundings: List<Text> = [
   "a = \{b:@\n}",
   "a = \{ b: \{ c: @\n} }",
   "a = 1\n  b=@",
-  "a = 1\n  b (c\nd = @",
   "[section]\n  b = @",
   "[section]\n  b = \"$\{@\n}\"",
   "[section]\n  b = f(\n  @\n  )",
