@@ -570,3 +570,112 @@ test "JSON names that differ in a lone surrogate aren't exact repeats" with scen
     ])
   })
 }
+
+test "a note says where a value's kind differs, and which kind of item is gone" with scenarios {
+  input = """
+    [\{"id":1,"port":80,"tags":["a",1]},
+    \{"id":2,"port":80,"tags":["a",1]},
+    \{"id":3,"port":"80","tags":["a",1]},
+    \{"id":4,"port":80,"tags":["a"]}]
+    """
+
+  with_tool(() => {
+    expect run_command("-r 5 -c 80", input: input) == success([
+      "23 entries",
+      `[0] {id: 1, port: 80, tags: ["a", 1]}`,
+      `[1] {id: 2, port: 80, tags: ["a", 1]}`,
+      `[2] {id: 3, port: "80", tags: ["a", 1]} # ~port="80"`,
+      `[3] {id: 4, port: 80, tags: ["a"]} # -tags[] (number)`,
+    ])
+  })
+}
+
+test "a statement is compared with those that have its first word" with scenarios {
+  blocks = List.filled_by(4, n => "host \{ option name h{n}; option router r{n / 3}; }\n")
+  with_tool(() => {
+    expect run_command("-r 5 -c 80", input: blocks.join("")) == success([
+      "12 entries",
+      `host {option name h0; option router r0}`,
+      `host {option name h1; option router r0}`,
+      `host {option name h2; option router r0}`,
+      `host {option name h3; option router r1} # option=router r1 (unusual)`,
+    ])
+  })
+}
+
+test "nothing is lacking in a block that only half of the hosts have" with scenarios {
+  blocks = List.filled_by(6, n => {
+    admin: Str = match n {
+      0 | 2 => ` location /admin { root a; auth on; }`
+      4 => ` location /admin { root a; }`
+      else => ""
+    }
+
+    "host h{n} \{ location / \{ root a; } location /api \{ root a; auth on; }{admin} }\n"
+  })
+
+  usual = `location / {root a}; location /api {root a; auth on}`
+  with_tool(() => {
+    expect run_command("-r 7 -c 160", input: blocks.join("")) == success([
+      "44 entries",
+      "host h0 \{{usual}; location /admin \{root a; auth on}}",
+      "host h1 \{{usual}}",
+      "host h2 \{{usual}; location /admin \{root a; auth on}}",
+      "host h3 \{{usual}}",
+      "host h4 \{{usual}; location /admin \{root a}}",
+      "host h5 \{{usual}}",
+    ])
+  })
+}
+
+test "blocks that each have a name to themselves share a usual shape" with scenarios {
+  input = """
+    web1 \{ port 22; user ops; }
+    web2 \{ port 22; user ops; }
+    web3 \{ port 22; user ops; root yes; }
+    log \{ to a; }
+    """
+
+  with_tool(() => {
+    expect run_command("-r 5 -c 80", input: input) == success([
+      "12 entries",
+      `web1 {port 22; user ops}`,
+      `web2 {port 22; user ops}`,
+      `web3 {port 22; user ops; root yes} # +root=yes`,
+      `log {to a}`,
+    ])
+  })
+}
+
+test "a file whose only semicolon is in a value is read line by line" with scenarios {
+  with_tool(() => {
+    expect run_command("-n -r 5 -c 80", input: "a = 1\n  b (c\nd = <<E\n;\nE\n")
+      == success(["3 entries", "1 a 1", "2 b (c", `3 d <<E\n;\nE`])
+  })
+}
+
+test "JSON's # comments and lone surrogates don't move its lines" with scenarios {
+  input = "# Kea\n\{\"a\": 1, # x,\n \"\\ud800\": [2,\n 3],\n \"esc\": \"\\u001b[2J\",}\n"
+  with_tool(() => {
+    expect run_command("-n -r 5 -c 80", input: input)
+      == success(["5 entries", "2 a: 1", `3 "\ud800": [2, 3]`, `5 esc: "\u001b[2J"`])
+  })
+}
+
+const long_key = "key abcdefghijklmnopqrstuvwxyz0123456789;\n"
+
+test "a cut value's label opens the rest of it" with scenarios {
+  with_tool(() => {
+    expect run_command("-o @1+12 -r 1 -c 24", input: long_key)
+      == success(["ijklmnopqrst [cut @1+24]"])
+  })
+}
+
+test "a search is refused if a cut value's label doesn't fit after its line" with scenarios {
+  with_tool(() => {
+    expect run_command("-f key -r 1 -c 18", input: "\n".repeat(9) + long_key) == CommandResult {
+      exit_code: 2,
+      stderr: "glance: too few columns for line numbers, counts and labels; 19 are enough\n",
+    }
+  })
+}
