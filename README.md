@@ -128,10 +128,10 @@ hide or invent entries, usually without warning.
   `--format blocks`.
 - JSON with a `#` comment after a `//` comment that a lone CR ended, before the next LF.
 
-**Odd siblings that can stay folded**
+**Unusual siblings that can stay folded**
 - A section with over 100 differently named plain values is taken for a lookup table. A lone setting
   there isn't a unique shape.
-- An odd item in a list, or among repeated statements, is missed where the siblings have no common one.
+- An unusual item in a list, or among repeated statements, is missed where the siblings have no common one.
 - Order doesn't count, so a host whose `allow` and `deny` are swapped is "alike".
 - A value that's missing from a block is missed unless nearly all the siblings have it in that block.
 

@@ -68,10 +68,10 @@ test "blocks are read too, and --format overrides the guess" with scenarios {
   })
 }
 
-// Each rule allows a subnet and the office, but the one at `odd` allows the world in its place.
-fn firewall(count: Size, odd: Int, subnet: fn(Int) -> Int) -> Text {
+// Each rule allows a subnet and the office, but the one at `changed` allows the world in its place.
+fn firewall(count: Size, changed: Int, subnet: fn(Int) -> Int) -> Text {
   rules = List.filled_by(count, n => {
-    second: Str = if n == odd { "0.0.0.0/0" } else { "192.0.2.0/24" }
+    second: Str = if n == changed { "0.0.0.0/0" } else { "192.0.2.0/24" }
     "rule r{n} \{\n  cidr = [\"10.0.{subnet(n)}.0/24\", \"{second}\"]\n}\n"
   })
 
@@ -487,7 +487,7 @@ test "one host's ten addresses don't hide another's allow all" with scenarios {
   })
 }
 
-test "the only exception gets a row, even if it has two rare values" with scenarios {
+test "the only unusual host gets a row, even if it has two rare values" with scenarios {
   blocks = List.filled_by(12, n => {
     more: Text = if n == 8 {
       "allow all; allow guest; "

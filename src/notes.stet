@@ -19,7 +19,7 @@ pub fn on_sibling(ranking: Ranking, rank: Int, is_folded: Bool) -> List<Text> {
   sibling = ranking.siblings[rank]
   entry = sibling.place.entry
   if not entry.kind.is_container {
-    return if sibling.is_odd() { ["unusual"] } else { [] }
+    return if sibling.is_unusual() { ["unusual"] } else { [] }
   }
 
   facts = ranking.survey.facts_of(sibling.place.index)
@@ -29,14 +29,14 @@ pub fn on_sibling(ranking: Ranking, rank: Int, is_folded: Bool) -> List<Text> {
     return if is_folded { preview(entry) } else { [] }
   }
 
-  odd_facts = odd_facts_of(ranking, sibling)
+  unusual_facts = unusual_facts_of(ranking, sibling)
   model_texts = sorted_texts(model_facts)
 
   // A value that it lacks mustn't be quoted so that it looks like one that it has.
-  lacks = odd_facts.filter(fact => fact.is_lack())
+  lacks = unusual_facts.filter(fact => fact.is_lack())
   own_texts = sorted_texts(if lacks.is_empty() { lacks } else { lacks + facts })
   var said = Set<Fact>()
-  for fact in odd_facts {
+  for fact in unusual_facts {
     if fact.aspect is :value_starting(_) and said.has(fact.plain()) { continue }
     said.add(fact.plain())
     others = if fact.is_lack() { own_texts } else { model_texts }
@@ -68,22 +68,23 @@ fn model_for(ranking: Ranking, rank: Int) -> read Sibling? {
 // The sibling's own name and value are already in its title.
 fn is_inside(survey: Survey, fact: Fact) -> Bool { survey.step(fact.column).parent is not none }
 
-// The most surprising come first. What a sibling lacks is left out if it has an odd value in that
-// slot, or if the container that would hold it has an odd length. A value that it lacks in the
-// whole slot isn't repeated for each caption.
-fn odd_facts_of(ranking: Ranking, sibling: Sibling) -> List<Fact> {
+// The most surprising come first. What a sibling lacks is left out if it has an unusual value in
+// that slot, or if the container that would hold it has an unusual length. A value that it lacks in
+// the whole slot isn't repeated for each caption.
+fn unusual_facts_of(ranking: Ranking, sibling: Sibling) -> List<Fact> {
   survey = ranking.survey
-  oddities = survey.oddities_of(sibling.place.index, ranking.group(sibling).exceptions)
-  facts = oddities.sorted_by(oddity => -oddity.surprise).map(oddity => copy oddity.fact)
+  found = ranking.group(sibling).unusual.about(survey, sibling.place.index)
+  facts = found.sorted_by(each => -each.surprise).map(each => copy each.fact)
   values = facts.filter(fact => fact.plain().aspect is :value)
-  odd_slots = Set.of(values.map(fact => survey.slot(fact.column)))
-  odd_lengths = columns_of(facts.filter(fact => fact.aspect is :length))
+  unusual_slots = Set.of(values.map(fact => survey.slot(fact.column)))
+  unusual_lengths = columns_of(facts.filter(fact => fact.aspect is :length))
   plain_lacks = facts.filter(fact => fact.aspect is :lack)
   gone = Set.of(plain_lacks.map(fact => (survey.slot(fact.column), copy fact.text)))
   facts.filter(fact => {
     slot = survey.slot(fact.column)
     if fact.aspect is :lack_under(_) and gone.has((slot, fact.text)) { return false }
-    is_told = odd_slots.has(slot) or (slot.parent is some(parent) and odd_lengths.has(parent))
+    is_told =
+      unusual_slots.has(slot) or (slot.parent is some(parent) and unusual_lengths.has(parent))
     not (fact.is_lack() and is_told)
   })
 }

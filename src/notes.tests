@@ -25,7 +25,7 @@ test "an example is described by its children" {
   expect note(hosts, 4) == "to x2; level=1"
 }
 
-test "a second example lists the values that differ, the odd ones first" {
+test "a second example lists the values that differ, the unusual ones first" {
   expect note(hosts, 1) == "id=1"
   expect note(hosts, 2) == "tls.on=no (unusual); id=2"
 }
@@ -50,7 +50,7 @@ test "shapes with little in common aren't compared" {
   expect note(`[{"a": 1}, {"a": 2}, {"x": 3, "y": 4}]`, 2) == "x=3; y=4"
 }
 
-test "an odd length is noted" {
+test "an unusual length is noted" {
   expect note(`[{"a": [1]}, {"a": [1]}, {"a": [1, 1]}]`, 2) == "a holds 2 (unusual)"
 }
 
@@ -101,7 +101,7 @@ test "each common value that's missing is noted once" {
   expect note("[[1, 0], [2, 0], [3, 4]]", 2) == "[] lacks 0 (unusual); []=3; []=4"
 }
 
-test "a missing value is left out just for an odd value there, or its container's odd length" {
+test "a missing value is left out just for an unusual value there, or its container's unusual length" {
   expect note_on_last("to a", "") == "holds 1 (unusual)"
   expect note_on_last("to net a", "to net b") == "to=net b (unusual)"
   expect note_on_last("to a; on 1", "to x; on 2") == "on=2 (unusual); to lacks a (unusual)"
@@ -138,7 +138,7 @@ test "a block doesn't lack a value that has moved to an inner block's title" {
   expect note_under("ssl", "ssl \{ x }") == ""
 }
 
-test "what a block lacks is left out for an odd value or length, or if all its path lacks it" {
+test "what a block lacks is left out for an unusual value or length, or if all its path lacks it" {
   expect note_under("auth on", "auth off") == "at.auth=off with at=a (unusual)"
   others = "at b \{ x; auth on }; at c \{ x; x }"
   expect note_on_last("at a \{ x; auth on }; {others}", "at a \{ x }; {others}")

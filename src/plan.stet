@@ -15,9 +15,9 @@ const max_rows_at_once = 12
 // A container's next child is worth half as much as its first once this many are shown.
 const half_worth_rows = 8.0
 
-// A child's worth, as a multiple of its container's. An exception stands out among repetitive
-// siblings.
-const exception_worth = 1.3
+// A child's worth, as a multiple of its container's. One that's unusual, or has a new shape,
+// stands out among repetitive siblings.
+const unusual_worth = 1.3
 const last_ordinary_worth = 0.8
 const ordinary_worth = 0.04
 
@@ -101,12 +101,12 @@ fn Section.next_end(self) -> Size {
 fn Section.next_child_worth(self) -> F64 {
   // Ordinary siblings are worth more when just a few of them would do away with the fold.
   left = F64(@ranking.siblings.size - @end)
-  is_new = @ranking.is_example(@end) or @ranking.siblings[@end].is_odd()
+  is_new = @ranking.is_example(@end) or @ranking.siblings[@end].is_unusual()
   is_repetitive = 2 * @ranking.groups.size < @ranking.siblings.size
   novelty = if not is_new {
     max(ordinary_worth, last_ordinary_worth / left)
   } else if is_repetitive {
-    exception_worth
+    unusual_worth
   } else {
     1.0
   }

@@ -4,13 +4,14 @@
 // That's what lets a label name a fold by how many siblings it leaves out.
 import ./entries { Entry, Kind, Place }
 import ./shapes { Shape, Shapes }
-import ./survey { Exceptions, Fact, Survey }
+import ./survey { Fact, Survey }
+import ./unusual { UnusualFacts }
 
 // A shape is a main one if at least one in this many of its family have it.
 const main_shape_ratio = 10
 
-// This is the surprise of one exception among three, the smallest group that can have one.
-const min_odd_surprise = 3.0
+// This is the surprise of one unusual sibling among three, the smallest group that can have one.
+const min_unusual_surprise = 3.0
 
 // Siblings that are the same sort of thing, though their shapes may differ, such as all the
 // `server` blocks. `name` is empty unless several siblings have it.
@@ -24,17 +25,17 @@ pub data Group {
   count: Int = 0,
   size: Int = 0,
   turn: Int = 0,
-  exceptions: Exceptions = Exceptions(),
+  unusual: UnusualFacts = UnusualFacts(),
 }
 
-// `surprise` is 0 unless the sibling has an odd value or lacks a common one. A repeat is an exact
-// copy of an earlier one.
+// `surprise` is 0 unless the sibling has an unusual value or lacks a common one. A repeat is an
+// exact copy of an earlier one.
 pub data Sibling { place: Place, shape: Shape, surprise: F64 = 0.0, is_repeat: Bool = false }
 
-pub fn Sibling.is_odd(self) -> Bool { @surprise >= min_odd_surprise and not @is_repeat }
+pub fn Sibling.is_unusual(self) -> Bool { @surprise >= min_unusual_surprise and not @is_repeat }
 
-// The first `groups.size` siblings are the examples, one for each shape. Then come those with odd
-// values, the ordinary ones and the repeats.
+// The first `groups.size` siblings are the examples, one for each shape. Then come those with
+// unusual values, the ordinary ones and the repeats.
 pub type Ranking {
   pub readonly parent: Place,
   pub readonly siblings: List<Sibling>,
@@ -106,7 +107,7 @@ pub fn rank(parent: Place, shapes: Shapes) -> Ranking {
   survey = Survey(parent.entry.children)
   for shape, members in siblings.group_by(sibling => sibling.shape) {
     edit group = groups.get(shape) else panic("every sibling's shape has a group")
-    group.exceptions = survey.exceptions(members.map(member => member.place.index))
+    group.unusual = UnusualFacts.among(survey, members.map(member => member.place.index))
   }
 
   var seen = Set<Entry>(), times_seen = Map<(Shape, Fact), Int>()
@@ -124,7 +125,7 @@ pub fn rank(parent: Place, shapes: Shapes) -> Ranking {
   Ranking { parent, siblings: in_order(siblings, groups), groups, survey }
 }
 
-// An odd value is less of a surprise each time, so that a few of one kind don't hide all the
+// An unusual value is less of a surprise each time, so that a few of one kind don't hide all the
 // others.
 fn surprise(
   sibling: Sibling,
@@ -133,10 +134,10 @@ fn surprise(
   edit times_seen: Map<(Shape, Fact), Int>,
 ) -> F64 {
   var highest = 0.0
-  for oddity in survey.oddities_of(sibling.place.index, group.exceptions) {
-    edit times = times_seen.get_or_insert((sibling.shape, oddity.fact), 0)
+  for each in group.unusual.about(survey, sibling.place.index) {
+    edit times = times_seen.get_or_insert((sibling.shape, each.fact), 0)
     times += 1
-    highest = max(highest, oddity.surprise / F64(times * times))
+    highest = max(highest, each.surprise / F64(times * times))
   }
 
   highest

@@ -26,26 +26,27 @@ fn ports(values: [Int]) -> Text {
   "[{items.join(",")}]"
 }
 
-test "the example is a typical one, and odd values come next, rarest first" {
+test "the example is a typical one, and unusual values come next, rarest first" {
   expect order(ports([22, 80, 80, 81, 81] + List.filled(40, 80)))[..5] == [1, 0, 3, 4, 2]
 }
 
-test "a unique shape comes before even the oddest value" {
+test "a unique shape comes before even the most unusual value" {
   expect order("[1, 1, 1, 1, 2, null]")[..3] == [0, 5, 4]
 }
 
 test "exact repeats come last" { expect order("[1, 1, 2, 2, 3, 3]") == [0, 2, 4, 1, 3, 5] }
 
-// Orders 30 hosts, of which some have an odd port, and some lack the item that the others share.
-fn order_of_hosts(odd: [Int], lacking: [Int]) -> List<Int> {
+// Orders 30 hosts, of which some have an unusual port, and some lack the item that the others
+// share.
+fn order_of_hosts(unusual: [Int], lacking: [Int]) -> List<Int> {
   hosts = List.filled_by(30, n => {
-    "\{\"port\": {Int(odd.has(n))}, \"to\": [{n}, {if lacking.has(n) { 100 + n } else { -1 }}]}"
+    "\{\"port\": {Int(unusual.has(n))}, \"to\": [{n}, {if lacking.has(n) { 100 + n } else { -1 }}]}"
   })
 
   order("[{hosts.join(",")}]")
 }
 
-test "lacking a common value ranks like having an odd one that's as rare" {
+test "lacking a common value ranks like having an unusual one that's as rare" {
   expect order_of_hosts([5, 6], [9])[..5] == [0, 9, 5, 6, 1]
   expect order_of_hosts([9], [5, 6])[..5] == [0, 9, 5, 6, 1]
   expect order_of_hosts([5, 6], [0, 8])[..5] == [1, 0, 5, 6, 8]

@@ -33,8 +33,8 @@ fn count_holders(hosts: [List<Int>], value: Int) -> Int { hosts.count(host => ho
 fn is_unusual(hosts: [List<Int>], value: Int) -> Bool {
   holders = count_holders(hosts, value)
   rare = List.filled_by(13, each => each).filter(each => count_holders(hosts, each) <= holders)
-  exceptions = hosts.count(host => host.any(each => rare.has(each)))
-  hosts.size >= 3 and if hosts.size <= 19 { exceptions == 1 } else { 10 * exceptions <= hosts.size }
+  with_rare = hosts.count(host => host.any(each => rare.has(each)))
+  hosts.size >= 3 and if hosts.size <= 19 { with_rare == 1 } else { 10 * with_rare <= hosts.size }
 }
 
 test "a value is unusual just if few hosts have one so rare, however many each of them has" (

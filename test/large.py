@@ -49,8 +49,8 @@ def test_json(count):
     save("big.json", json.dumps(settings, indent=1))
     output = overview("big.json", 24, 80)
     assert output.startswith(f"{count_entries(settings):,} entries"), output
-    for oddity in ["tls.on=false (unusual)", "+debug=true", '~port="8080"']:
-        assert oddity in output, output
+    for remark in ["tls.on=false (unusual)", "+debug=true", '~port="8080"']:
+        assert remark in output, output
 
     shown = {int(index) for index in re.findall(r"^  \[(\d+)\]", output, re.M)}
     rest = [item for index, item in enumerate(settings["services"]) if index not in shown]
@@ -84,7 +84,7 @@ def test_firewall():
         assert overview("rules.tf", 6, 100) == output
 
 
-def test_odd_hosts():
+def test_unusual_hosts():
     rare = {5: "".join(f"allow ip{k};" for k in range(20_000)), 60: "allow all;"}
 
     def host(n):
@@ -174,7 +174,7 @@ test_json(100_000)
 test_json(1_500)  # This is the spec's twenty thousand lines.
 test_blocks()
 test_firewall()
-test_odd_hosts()
+test_unusual_hosts()
 test_deepest()
 test_search()
 test_line_numbers()
