@@ -4,6 +4,7 @@ import ./entries { Entry }
 import ./ranking { Ranking, Sibling }
 import ./screen { ellipsis, fit, fit_end, printable, width }
 import ./survey { Column, Fact, Survey }
+import ./unusual { UnusualFact }
 
 // A longer value or path would leave no room for the next remark.
 const max_part_columns = 32
@@ -33,14 +34,15 @@ pub fn on_sibling(ranking: Ranking, rank: Int, is_folded: Bool) -> List<Text> {
   model_texts = sorted_texts(model_facts)
 
   // A value that it lacks mustn't be quoted so that it looks like one that it has.
-  lacks = unusual_facts.filter(fact => fact.is_lack())
+  lacks = unusual_facts.filter(each => each.is_lacking).map(each => copy each.fact)
   own_texts = sorted_texts(if lacks.is_empty() { lacks } else { lacks + facts })
   var said = Set<Fact>()
-  for fact in unusual_facts {
-    if fact.aspect is :value_starting(_) and said.has(fact.plain()) { continue }
-    said.add(fact.plain())
-    others = if fact.is_lack() { own_texts } else { model_texts }
-    remarks.push("{describe(ranking.survey, fact, others)} (unusual)")
+  for each in unusual_facts {
+    if each.is_lacking {
+      remarks.push("{describe_lack(ranking.survey, each.fact, own_texts)} (unusual)")
+    } else if said.add(each.fact.by_path()) or each.fact.basis is not :first_word(_) {
+      remarks.push("{describe(ranking.survey, each.fact, model_texts)} (unusual)")
+    }
   }
 
   if not is_folded { return remarks }
@@ -49,7 +51,10 @@ pub fn on_sibling(ranking: Ranking, rank: Int, is_folded: Bool) -> List<Text> {
   columns = columns_of(model_facts)
   for fact in facts {
     is_different = columns.has(fact.column) and not usual.has(fact) and not said.has(fact)
-    if is_different and fact.aspect is :value and is_inside(ranking.survey, fact) {
+    if is_different
+        and fact.measure is :value
+        and fact.basis is :path
+        and is_inside(ranking.survey, fact) {
       remarks.push(describe(ranking.survey, fact, model_texts))
     }
   }
@@ -71,21 +76,20 @@ fn is_inside(survey: Survey, fact: Fact) -> Bool { survey.step(fact.column).pare
 // The most surprising come first. What a sibling lacks is left out if it has an unusual value in
 // that slot, or if the container that would hold it has an unusual length. A value that it lacks in
 // the whole slot isn't repeated for each caption.
-fn unusual_facts_of(ranking: Ranking, sibling: Sibling) -> List<Fact> {
+fn unusual_facts_of(ranking: Ranking, sibling: Sibling) -> List<UnusualFact> {
   survey = ranking.survey
   found = ranking.group(sibling).unusual.about(survey, sibling.place.index)
-  facts = found.sorted_by(each => -each.surprise).map(each => copy each.fact)
-  values = facts.filter(fact => fact.plain().aspect is :value)
+  rare = found.filter(each => not each.is_lacking).map(each => copy each.fact)
+  values = rare.filter(fact => fact.measure is :value)
   unusual_slots = Set.of(values.map(fact => survey.slot(fact.column)))
-  unusual_lengths = columns_of(facts.filter(fact => fact.aspect is :length))
-  plain_lacks = facts.filter(fact => fact.aspect is :lack)
-  gone = Set.of(plain_lacks.map(fact => (survey.slot(fact.column), copy fact.text)))
-  facts.filter(fact => {
-    slot = survey.slot(fact.column)
-    if fact.aspect is :lack_under(_) and gone.has((slot, fact.text)) { return false }
-    is_told =
-      unusual_slots.has(slot) or (slot.parent is some(parent) and unusual_lengths.has(parent))
-    not (fact.is_lack() and is_told)
+  unusual_lengths = columns_of(rare.filter(fact => fact.measure is :length))
+  plain_lacks = found.filter(each => each.is_lacking and each.fact.basis is :path)
+  gone = Set.of(plain_lacks.map(each => (survey.slot(each.fact.column), copy each.fact.text)))
+  found.sorted_by(each => -each.surprise).filter(each => {
+    if not each.is_lacking { return true }
+    slot = survey.slot(each.fact.column)
+    if each.fact.basis is :caption(_) and gone.has((slot, each.fact.text)) { return false }
+    not (unusual_slots.has(slot) or (slot.parent is some(parent) and unusual_lengths.has(parent)))
   })
 }
 
@@ -187,17 +191,25 @@ fn shared_bytes(a: Str, b: Str) -> Size {
   count
 }
 
-fn describe(survey: Survey, fact: Fact, model_texts: Map<Column, List<Text>>) -> Text {
+// A long value is quoted from where it differs from the `others` in its column.
+fn describe(survey: Survey, fact: Fact, others: Map<Column, List<Text>>) -> Text {
   place = short_path(survey, fact.column)
-  value = short_among(fact.text, model_texts.get(fact.column) else [])
-  remark: Text = match fact.plain().aspect {
+  value = short_among(fact.text, others.get(fact.column) else [])
+  with_caption(survey, fact, match fact.measure {
     :name => "name {value}"
     :length => "{place} holds {value}".trim_start()
-    :lack => "{place} lacks {if value.is_empty() { no_value } else { value }}"
-    else => assignment(place, value)
-  }
+    :value => assignment(place, value)
+  })
+}
 
-  caption = fact.aspect.caption() else return remark
+fn describe_lack(survey: Survey, fact: Fact, others: Map<Column, List<Text>>) -> Text {
+  place = short_path(survey, fact.column)
+  value = short_among(fact.text, others.get(fact.column) else [])
+  with_caption(survey, fact, "{place} lacks {if value.is_empty() { no_value } else { value }}")
+}
+
+fn with_caption(survey: Survey, fact: Fact, take remark: Text) -> Text {
+  :caption(caption) = fact.basis else return remark
   "{remark} with {short(survey.caption_text(caption))}"
 }
 

@@ -115,6 +115,12 @@ test "a value isn't missing if it has moved from a statement to a block's title"
   expect note(text + "h \{ to h3; to t3; to a \{} }", 3, is_folded: false) == ""
 }
 
+test "a sibling whose blocks all have titles lacks the one without" {
+  text = List.filled_by(3, n => "h \{ at t{n} \{}; at \{} }\n").join("")
+  expect note(text + "h \{ at t3 \{}; at t4 \{} }", 3, is_folded: false)
+    == "at lacks (none) (unusual)"
+}
+
 test "a long missing value is quoted from where it differs from the sibling's own" {
   url = "https://internal.example.com/services/api"
   expect note_on_last("to {url}/prod", "to {url}/test") == "to lacks ...ces/api/prod (unusual)"

@@ -110,7 +110,7 @@ pub fn rank(parent: Place, shapes: Shapes) -> Ranking {
     group.unusual = UnusualFacts.among(survey, members.map(member => member.place.index))
   }
 
-  var seen = Set<Entry>(), times_seen = Map<(Shape, Fact), Int>()
+  var seen = Set<Entry>(), times_seen = Map<(Shape, Fact, Bool), Int>()
   for edit sibling in siblings {
     group = groups.get(sibling.shape) else panic("every sibling's shape has a group")
     if group.count == 1 { continue }
@@ -131,11 +131,11 @@ fn surprise(
   sibling: Sibling,
   group: Group,
   survey: Survey,
-  edit times_seen: Map<(Shape, Fact), Int>,
+  edit times_seen: Map<(Shape, Fact, Bool), Int>,
 ) -> F64 {
   var highest = 0.0
   for each in group.unusual.about(survey, sibling.place.index) {
-    edit times = times_seen.get_or_insert((sibling.shape, each.fact), 0)
+    edit times = times_seen.get_or_insert((sibling.shape, each.fact, each.is_lacking), 0)
     times += 1
     highest = max(highest, each.surprise / F64(times * times))
   }

@@ -43,15 +43,16 @@ fn varying_values(ranking: Ranking, first: Size) -> List<Text> {
   hidden = ranking.siblings[first..]
   tally = ranking.survey.tally(hidden.map(sibling => sibling.place.index))
   var found = List<(Int, Text)>()
-  for (column, aspect), counts in tally {
-    step = ranking.survey.step(column)
+  for aspect, counts in tally {
+    if aspect.measure is not :value or aspect.basis is not :path { continue }
+    step = ranking.survey.step(aspect.column)
     is_own_value = step.parent is none and not step.kind.is_container
     is_constant = counts.all((value, count) => count == hidden.size or value.is_empty())
-    if aspect is not :value or (is_constant and (counts.has("") or not is_own_value)) { continue }
+    if is_constant and (counts.has("") or not is_own_value) { continue }
     name: Text = if step.parent is none {
       shared_name(hidden)
     } else {
-      short_path(ranking.survey, column)
+      short_path(ranking.survey, aspect.column)
     }
 
     found.push(

@@ -3,7 +3,10 @@ import ./json_reader
 fn unusual_values(count: Int, item: fn(Int) -> Text) -> List<Text> {
   root = json_reader.parse("[{List.filled_by(count, item).join(",")}]")
   rare = UnusualFacts.among(Survey(root.children), List.filled_by(count, index => index)).rare
-  rare.map((fact, surprise) => "{fact.aspect} {fact.text} {surprise}")
+  rare.map((fact, surprise) => {
+    expect fact.basis is :path
+    "{fact.measure} {fact.text} {surprise}"
+  })
 }
 
 test "a value is unusual if it breaks a norm, and a serial number isn't" {
