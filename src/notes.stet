@@ -23,43 +23,45 @@ pub fn on_sibling(ranking: Ranking, rank: Int, is_folded: Bool) -> List<Text> {
     return if sibling.is_unusual() { ["unusual"] } else { [] }
   }
 
-  facts = ranking.survey.facts_of(sibling.place.index)
-  model = model_for(ranking, rank) else return if is_folded { preview(entry) } else { [] }
-  model_facts = ranking.survey.facts_of(model.place.index)
-  var remarks = shape_changes(ranking.survey, facts, model_facts) else {
-    return if is_folded { preview(entry) } else { [] }
-  }
+  remarks = comparison(ranking, rank, is_folded) else []
+  if is_folded and remarks.is_empty() { preview(entry) } else { remarks }
+}
 
-  unusual_facts = unusual_facts_of(ranking, sibling)
+// Says how a container differs from its model: in its shape, in what's unusual, and if it's folded
+// then in its other values. Returns none if it has no model that's enough like it.
+fn comparison(ranking: Ranking, rank: Int, is_folded: Bool) -> List<Text>? {
+  survey = ranking.survey
+  sibling = ranking.siblings[rank]
+  facts = survey.facts_of(sibling.place.index)
+  model_facts = survey.facts_of((try model_for(ranking, rank)).place.index)
+  var remarks = try shape_changes(survey, facts, model_facts)
+
+  found = worth_saying(survey, ranking.group(sibling).unusual.about(survey, sibling.place.index))
   model_texts = sorted_texts(model_facts)
-
-  // A value that it lacks mustn't be quoted so that it looks like one that it has.
-  lacks = unusual_facts.filter(each => each.is_lacking).map(each => copy each.fact)
-  own_texts = sorted_texts(if lacks.is_empty() { lacks } else { lacks + facts })
-  var said = Set<Fact>()
-  for each in unusual_facts {
-    if each.is_lacking {
-      remarks.push("{describe_lack(ranking.survey, each.fact, own_texts)} (unusual)")
-    } else if said.add(each.fact.by_path()) or each.fact.basis is not :first_word(_) {
-      remarks.push("{describe(ranking.survey, each.fact, model_texts)} (unusual)")
+  own_texts = texts_around_lacks(found, facts)
+  for each in found {
+    remark = if each.is_lacking {
+      describe_lack(survey, each.fact, own_texts)
+    } else {
+      describe(survey, each.fact, model_texts)
     }
+
+    remarks.push("{remark} (unusual)")
   }
 
   if not is_folded { return remarks }
 
+  said = Set.of(held_facts(found).map(fact => fact.by_path()))
   usual = Set.of(model_facts)
   columns = columns_of(model_facts)
   for fact in facts {
     is_different = columns.has(fact.column) and not usual.has(fact) and not said.has(fact)
-    if is_different
-        and fact.measure is :value
-        and fact.basis is :path
-        and is_inside(ranking.survey, fact) {
-      remarks.push(describe(ranking.survey, fact, model_texts))
+    if is_different and is_inner_value(survey, fact) {
+      remarks.push(describe(survey, fact, model_texts))
     }
   }
 
-  if remarks.is_empty() { preview(entry) } else { remarks }
+  remarks
 }
 
 // A second example is compared with the first, and an example with its family's usual shape.
@@ -71,25 +73,65 @@ fn model_for(ranking: Ranking, rank: Int) -> read Sibling? {
 }
 
 // The sibling's own name and value are already in its title.
-fn is_inside(survey: Survey, fact: Fact) -> Bool { survey.step(fact.column).parent is not none }
+fn is_inner_value(survey: Survey, fact: Fact) -> Bool {
+  fact.measure is :value and fact.basis is :path and survey.step(fact.column).parent is not none
+}
 
-// The most surprising come first. What a sibling lacks is left out if it has an unusual value in
-// that slot, or if the container that would hold it has an unusual length. A value that it lacks in
-// the whole slot isn't repeated for each caption.
-fn unusual_facts_of(ranking: Ranking, sibling: Sibling) -> List<UnusualFact> {
-  survey = ranking.survey
-  found = ranking.group(sibling).unusual.about(survey, sibling.place.index)
-  rare = found.filter(each => not each.is_lacking).map(each => copy each.fact)
-  values = rare.filter(fact => fact.measure is :value)
-  unusual_slots = Set.of(values.map(fact => survey.slot(fact.column)))
-  unusual_lengths = columns_of(rare.filter(fact => fact.measure is :length))
-  plain_lacks = found.filter(each => each.is_lacking and each.fact.basis is :path)
-  gone = Set.of(plain_lacks.map(each => (survey.slot(each.fact.column), copy each.fact.text)))
-  found.sorted_by(each => -each.surprise).filter(each => {
+// A value that a sibling lacks mustn't be quoted so that it looks like one that it has, or like
+// another that it lacks. Most siblings lack nothing, and then their values needn't be sorted.
+fn texts_around_lacks(found: [UnusualFact], facts: [Fact]) -> Map<Column, List<Text>> {
+  lacks = lacking_facts(found)
+  if lacks.is_empty() { Map() } else { sorted_texts(lacks + facts) }
+}
+
+fn held_facts(found: [UnusualFact]) -> List<Fact> {
+  found.filter_map(each => if each.is_lacking { none } else { copy each.fact })
+}
+
+fn lacking_facts(found: [UnusualFact]) -> List<Fact> {
+  found.filter_map(each => if each.is_lacking { copy each.fact } else { none })
+}
+
+// Puts the most surprising first, and leaves out those that another remark covers.
+fn worth_saying(survey: Survey, take found: List<UnusualFact>) -> List<UnusualFact> {
+  found.sort_by(each => -each.surprise)
+  drop_restated_values(edit found)
+  drop_explained_lacks(survey, edit found)
+  drop_narrower_lacks(survey, edit found)
+  found
+}
+
+// A remark doesn't name the first word that a value was compared under, so it would add nothing to
+// an earlier one about that value.
+fn drop_restated_values(edit found: List<UnusualFact>) {
+  var said = Set<Fact>()
+  found.retain(each => {
+    if each.is_lacking { return true }
+    is_new = said.add(each.fact.by_path())
+    is_new or each.fact.basis is not :first_word(_)
+  })
+}
+
+// What a sibling lacks is no news if it has an unusual value in that slot, or if the container that
+// would hold it has an unusual length.
+fn drop_explained_lacks(survey: Survey, edit found: List<UnusualFact>) {
+  held = held_facts(found)
+  slots = Set.of(held.filter(fact => fact.measure is :value).map(fact => survey.slot(fact.column)))
+  containers = columns_of(held.filter(fact => fact.measure is :length))
+  found.retain(each => {
     if not each.is_lacking { return true }
     slot = survey.slot(each.fact.column)
-    if each.fact.basis is :caption(_) and gone.has((slot, each.fact.text)) { return false }
-    not (unusual_slots.has(slot) or (slot.parent is some(parent) and unusual_lengths.has(parent)))
+    not (slots.has(slot) or (slot.parent is some(parent) and containers.has(parent)))
+  })
+}
+
+// A value that's lacking in its whole slot isn't repeated for each caption.
+fn drop_narrower_lacks(survey: Survey, edit found: List<UnusualFact>) {
+  by_path = lacking_facts(found).filter(fact => fact.basis is :path)
+  gone = Set.of(by_path.map(fact => (survey.slot(fact.column), copy fact.text)))
+  found.retain(each => {
+    is_narrower = each.is_lacking and each.fact.basis is :caption(_)
+    not (is_narrower and gone.has((survey.slot(each.fact.column), each.fact.text)))
   })
 }
 
