@@ -1,8 +1,9 @@
 // The note at the end of an entry's row, which says what sets it apart from its siblings.
 // A note is a list of remarks, the most telling first, since the end may be cut off.
 import ./entries { Entry }
-import ./ranking { Ranking, Sibling }
+import ./ranking { Ranking }
 import ./screen { ellipsis, fit, fit_end, printable, width }
+import ./siblings { Sibling }
 import ./survey { Column, Fact, Survey }
 import ./unusual { UnusualFact }
 
@@ -36,7 +37,7 @@ fn comparison(ranking: Ranking, rank: Int, is_folded: Bool) -> List<Text>? {
   model_facts = survey.facts_of((try model_for(ranking, rank)).place.index)
   var remarks = try shape_changes(survey, facts, model_facts)
 
-  found = worth_saying(survey, ranking.group(sibling).unusual.about(survey, sibling.place.index))
+  found = worth_saying(survey, ranking.unusual_facts(sibling))
   model_texts = sorted_texts(model_facts)
   own_texts = texts_around_lacks(found, facts)
   for each in found {

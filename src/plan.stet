@@ -3,8 +3,9 @@
 // It starts with everything folded, and keeps unfolding whatever is worth the most until the rows
 // run out.
 import ./entries { Entry, Place }
-import ./ranking { Ranking, Sibling, count_index, count_shape, rank }
+import ./ranking { Ranking, count_index, count_shape, rank }
 import ./shapes { Shape, Shapes }
+import ./siblings { Sibling }
 
 // Opening a container for just a child and a fold would tell less than its closed row does.
 const min_rows_to_open = 3

@@ -4,14 +4,12 @@
 // That's what lets a label name a fold by how many siblings it leaves out.
 import ./entries { Entry, Kind, Place }
 import ./shapes { Shape, Shapes }
-import ./survey { Fact, Survey }
-import ./unusual { UnusualFacts }
+import ./siblings { Sibling, Sightings, unusual_by_shape }
+import ./survey { Survey }
+import ./unusual { UnusualFact, UnusualFacts }
 
 // A shape is a main one if at least one in this many of its family have it.
 const main_shape_ratio = 10
-
-// This is the surprise of one unusual sibling among three, the smallest group that can have one.
-const min_unusual_surprise = 3.0
 
 // Siblings that are the same sort of thing, though their shapes may differ, such as all the
 // `server` blocks. `name` is empty unless several siblings have it.
@@ -25,14 +23,7 @@ pub data Group {
   count: Int = 0,
   size: Int = 0,
   turn: Int = 0,
-  unusual: UnusualFacts = UnusualFacts(),
 }
-
-// `surprise` is 0 unless the sibling has an unusual value or lacks a common one. A repeat is an
-// exact copy of an earlier one.
-pub data Sibling { place: Place, shape: Shape, surprise: F64 = 0.0, is_repeat: Bool = false }
-
-pub fn Sibling.is_unusual(self) -> Bool { @surprise >= min_unusual_surprise and not @is_repeat }
 
 // The first `groups.size` siblings are the examples, one for each shape. Then come those with
 // unusual values, the ordinary ones and the repeats.
@@ -41,6 +32,7 @@ pub type Ranking {
   pub readonly siblings: List<Sibling>,
   pub readonly groups: Map<Shape, Group>,
   pub readonly survey: Survey,
+  unusual: Map<Shape, UnusualFacts>,
 }
   claim @siblings.sum(sibling => sibling.place.entry.size) == @parent.entry.size - 1
   // The siblings are the parent's children, each of them once.
@@ -89,6 +81,10 @@ pub fn Ranking.group(self, sibling: Sibling) -> read Group {
   @groups.get(sibling.shape) else panic("every sibling's shape has a group")
 }
 
+pub fn Ranking.unusual_facts(self, sibling: Sibling) -> List<UnusualFact> {
+  (@unusual.get(sibling.shape) else return []).about(@survey, sibling.place.index)
+}
+
 pub fn Ranking.is_example(self, rank: Int) -> Bool { rank < @groups.size }
 
 // Returns true if its family has a common shape, and this sibling has another.
@@ -105,42 +101,18 @@ pub fn rank(parent: Place, shapes: Shapes) -> Ranking {
   var siblings = parent.children().map(place => Sibling { place, shape: shapes.of(place) })
   var groups = group_by_shape(siblings)
   survey = Survey(parent.entry.children)
-  for shape, members in siblings.group_by(sibling => sibling.shape) {
-    edit group = groups.get(shape) else panic("every sibling's shape has a group")
-    group.unusual = UnusualFacts.among(survey, members.map(member => member.place.index))
-  }
-
-  var seen = Set<Entry>(), times_seen = Map<(Shape, Fact, Bool), Int>()
+  unusual = unusual_by_shape(siblings, survey)
+  var seen = Set<Entry>(), sightings = Sightings()
   for edit sibling in siblings {
-    group = groups.get(sibling.shape) else panic("every sibling's shape has a group")
-    if group.count == 1 { continue }
-    sibling.is_repeat = seen.has(sibling.place.entry)
-    seen.add(sibling.place.entry)
-    sibling.surprise = surprise(sibling, group, survey, edit times_seen)
+    facts = unusual.get(sibling.shape) else continue
+    sibling.is_repeat = not seen.add(sibling.place.entry)
+    sibling.surprise = sightings.surprise(sibling.shape, facts.about(survey, sibling.place.index))
   }
 
   // The first of each shape becomes its example, so the most typical goes first.
-  siblings.sort_by(sibling => (sibling.is_repeat, sibling.surprise))
+  siblings.sort_by(sibling => sibling.example_key())
   join_families(siblings, edit groups)
-  Ranking { parent, siblings: in_order(siblings, groups), groups, survey }
-}
-
-// An unusual value is less of a surprise each time, so that a few of one kind don't hide all the
-// others.
-fn surprise(
-  sibling: Sibling,
-  group: Group,
-  survey: Survey,
-  edit times_seen: Map<(Shape, Fact, Bool), Int>,
-) -> F64 {
-  var highest = 0.0
-  for each in group.unusual.about(survey, sibling.place.index) {
-    edit times = times_seen.get_or_insert((sibling.shape, each.fact, each.is_lacking), 0)
-    times += 1
-    highest = max(highest, each.surprise / F64(times * times))
-  }
-
-  highest
+  Ranking { parent, siblings: in_order(siblings, groups), groups, survey, unusual }
 }
 
 fn in_order(take siblings: List<Sibling>, groups: Map<Shape, Group>) -> List<Sibling> {

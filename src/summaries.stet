@@ -1,6 +1,7 @@
 // The note on a fold of siblings, which says what values they have.
 import ./notes { list_entries, no_value, short, short_among, short_path }
-import ./ranking { Ranking, Sibling }
+import ./ranking { Ranking }
+import ./siblings { Sibling }
 
 // With more values than this, a column is summed up and not listed.
 const max_listed_values = 4
