@@ -8,7 +8,7 @@ import scan { Scanner }
 import ./block_words {
   Context, margin_at, read_space, read_word, read_words, skip_gap, skip_quoted,
 }
-import ./entries { Entry, Source, max_nesting }
+import ./entries { Entry, Reading, max_nesting }
 
 const name_bytes = ascii_set_where(c => c.is_letter() or c.is_digit() or "_-.".has(c))
 const address_bytes = ascii_set_where(c => c.is_letter() or c.is_digit() or ":.%".has(c))
@@ -31,35 +31,33 @@ data Pass {
   new_line: Size = 0,
 }
 
-pub fn parse(text: Str) -> Entry {
-  (root, _) = take read_file(text)
-  root
-}
+// How a pass ended. It stops at the first mistake.
+type Outcome = entries(Entry) | mistake(scan.ParseError)
 
-pub fn parse_with_lines(text: Str) -> Source {
-  (root, starts) = take read_file(text)
-  Source(root, text, starts)
+pub fn parse(take text: Text) -> Reading {
+  (outcome, pass) = take deciding_pass(text)
+  match take outcome {
+    :entries(root) => Reading { root, text, starts: pass.starts }
+    :mistake(mistake) => fail mistake
+  }
 }
 
 // If every semicolon turns out to be in a value or a comment, the file is read again line by line.
-// Then a mistake that came of letting its statements run on doesn't count.
-fn read_file(text: Str) -> (Entry, List<Size>) {
-  var first = Pass { may_run_on: text.has(';') }, second = Pass { may_run_on: false }
-  root = read_root(text, edit first) catch mistake {
-    if not first.may_run_on or first.saw_semicolon { fail mistake }
-    by_lines = read_root(text, edit second) catch _ { fail mistake }
-    if second.saw_semicolon { fail mistake }
-    return (by_lines, second.starts)
-  }
+// Then a mistake that came of letting its statements run on doesn't count, so long as the second
+// pass gets to the end and finds no semicolon either.
+fn deciding_pass(text: Str) -> (Outcome, Pass) {
+  (outcome, first) = take run_pass(text, may_run_on: text.has(';'))
+  if not first.may_run_on or first.saw_semicolon { return (outcome, first) }
 
-  if not first.may_run_on or first.saw_semicolon { return (root, first.starts) }
-  by_lines = read_root(text, edit second)
-  (by_lines, second.starts)
+  (by_lines, second) = take run_pass(text, may_run_on: false)
+  does_mistake_stand = outcome is :mistake(_) and (by_lines is :mistake(_) or second.saw_semicolon)
+  if does_mistake_stand { (outcome, first) } else { (by_lines, second) }
 }
 
-fn read_root(text: Str, edit pass: Pass) -> Entry {
-  var input = scan.new(text)
-  Entry(:block, "", children: read_children(edit input, :file, 1, edit pass))
+fn run_pass(text: Str, may_run_on: Bool) -> (Outcome, Pass) {
+  var input = scan.new(text), pass = Pass { may_run_on }
+  children = read_children(edit input, :file, 1, edit pass) catch e { return (:mistake(e), pass) }
+  (:entries(Entry(:block, "", children: children)), pass)
 }
 
 // Starts just after the container's opening bracket.

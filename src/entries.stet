@@ -38,6 +38,10 @@ pub fn Entry.new(
   Entry { kind, name, value, children, size }
 }
 
+// What a reader makes of a file. `starts` has each entry's offset in `text`, by its number, or is
+// none if finding those would have taken another pass.
+pub data Reading { root: Entry, text: Text, starts: List<Size>? }
+
 // A file's entries, and the line where each starts, by its number. A line is no part of an Entry,
 // since exact repeats have to be equal.
 pub type Source { pub readonly root: Entry, pub readonly lines: List<Size> }

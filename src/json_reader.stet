@@ -2,7 +2,7 @@
 import json
 import scan
 import ./block_words { skip_quoted }
-import ./entries { Entry, Source, max_nesting }
+import ./entries { Entry, Reading, max_nesting }
 
 const bare_name_bytes = ascii_set_where(c => c.is_letter() or c.is_digit() or "_-./$".has(c))
 const openers = ascii_set("#/\"")
@@ -12,7 +12,7 @@ const comment_ends = ascii_set("\r\n")
 
 // Settings files often have comments and trailing commas. A repeated name is something that the
 // administrator would want to see, so it's kept.
-pub fn parse(file: Str) -> Entry {
+pub fn parse(file: Str) -> Reading {
   text = without_hash_comments(file)
   options = json.Options { max_depth: max_nesting, allow_duplicates: true, allow_comments: true }
   document = json.parse_with(text, options) catch e {
@@ -27,18 +27,14 @@ pub fn parse(file: Str) -> Entry {
   }
 
   var walk = Walk { text }
-  walk.to_entry("", document.root())
-}
-
-pub fn parse_with_lines(file: Str) -> Source {
-  root = parse(file)
-  text = without_hash_comments(file)
-  Source(root, text, entry_starts(text))
+  root = walk.to_entry("", document.root())
+  starts = take walk.starts
+  Reading { root, text, starts }
 }
 
 // The library doesn't say where a value was. In valid JSON, an entry starts after each opening
 // bracket and each comma, unless a closing bracket comes next.
-fn entry_starts(text: Str) -> List<Size> {
+pub fn entry_starts(text: Str) -> List<Size> {
   var input = scan.new(text), starts: List<Size> = [0]
   loop {
     _ = input.eat_until_one_of(punctuation)
@@ -88,8 +84,8 @@ fn without_hash_comments(text: Str) -> Text {
   }
 }
 
-// Makes the entries of a valid text, in the file's order. `starts` is empty until it's needed.
-type Walk { text: Str, next_number: Int = 0, starts: List<Size> = [] }
+// Makes the entries of a valid text, in the file's order. `starts` is none until it's needed.
+type Walk { text: Str, next_number: Int = 0, starts: List<Size>? = none }
 
 fn Walk.to_entry(edit self, take name: Text, node: json.Node) -> Entry {
   @next_number += 1
@@ -111,8 +107,9 @@ fn Walk.to_entry(edit self, take name: Text, node: json.Node) -> Entry {
 // is read again from the text, as a value.
 fn Walk.next_name(edit self, decoded: Str) -> Text {
   if not decoded.contains("\u{fffd}") { return written_name(decoded) }
-  if @starts.is_empty() { @starts = entry_starts(@text) }
-  var input = scan.new(@text[@starts[@next_number]..])
+  if @starts is none { @starts = entry_starts(@text) }
+  starts = @starts else panic("they were just found")
+  var input = scan.new(@text[starts[@next_number]..])
   _ = skip_quoted(edit input, may_span_lines: false)
   name = json.parse(input.text_since(0)) catch _ { panic("a member starts with a valid string") }
   name.root().json()

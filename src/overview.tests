@@ -4,7 +4,7 @@ import ./reader
 
 fn drawn(text: Str, rows: Extent, columns: Extent = 80, open: Str = "@0") -> Text {
   label = Label.parse(open) else panic("the test's label is valid")
-  draw(json_reader.parse(text), label, Dimensions { rows, columns }).text().trim_end()
+  draw(json_reader.parse(text).root, label, Dimensions { rows, columns }).text().trim_end()
 }
 
 // Fifty hosts, of which one has a setting that the others lack.

@@ -18,7 +18,7 @@ fn sketch_section(edit plan: Plan, place: Place) -> Text {
 
 // Writes each entry that's shown as its position, and each fold as its count and label.
 fn sketch(text: Str, rows: Int) -> Text {
-  root = json_reader.parse(text)
+  root = json_reader.parse(text).root
   top = Place.root(root)
   var plan = make(root, top, 0, rows, (_, _) => true)
   sketch_section(edit plan, top)
@@ -63,7 +63,7 @@ fn count_facts(root: Entry, levels: Int) -> Int {
 fn numbers(count: Size) -> Text { "[{List.filled_by(count, n => "{n}").join(",")}]" }
 
 test "a list isn't surveyed again for each level that's around it" {
-  root = json_reader.parse(`{"a":`.repeat(30) + numbers(500) + "}".repeat(30))
+  root = json_reader.parse(`{"a":`.repeat(30) + numbers(500) + "}".repeat(30)).root
   expect count_facts(root, 30) <= 4 * root.size
 }
 
@@ -86,6 +86,6 @@ test "what the plan keeps is in proportion to the file, however it's nested" (
     text = wrapper.before + text + wrapper.after
   }
 
-  root = json_reader.parse(text)
+  root = json_reader.parse(text).root
   expect count_facts(root, 30) <= 8 * root.size
 }

@@ -2,7 +2,7 @@ import ./json_reader
 
 // Returns the positions of the root's children, in the order in which they get a row.
 fn order(text: Str) -> List<Int> {
-  root = json_reader.parse(text)
+  root = json_reader.parse(text).root
   rank(Place.root(root), Shapes(root)).siblings.map(sibling => sibling.place.index)
 }
 

@@ -4,7 +4,7 @@ part proofs/reader
 import scan
 import ./block_reader
 import ./block_words { skip_gap }
-import ./entries { Entry, Source }
+import ./entries { Entry, Reading, Source }
 import ./json_reader
 
 const section_bytes = ascii_set_where(c => c.is_letter() or "_-".has(c))
@@ -16,21 +16,22 @@ pub data LooksLikeUtf16 {}
 pub fn parse(bytes: [u8], format: Format?) -> Entry {
   claim (fails LooksLikeUtf16) == starts_like_utf16(bytes)
 
-  text = text_of(bytes)
-  match format else guess_format(text) {
-    :json => json_reader.parse(text)
-    :blocks => block_reader.parse(text)
-  }
+  read(bytes, format).root
 }
 
 // The same as `parse`, but it takes the time to find each entry's line.
 pub fn parse_with_lines(bytes: [u8], format: Format?) -> Source {
   claim (fails LooksLikeUtf16) == starts_like_utf16(bytes)
 
+  Reading { root, text, starts } = take read(bytes, format)
+  Source(root, text, starts else json_reader.entry_starts(text))
+}
+
+fn read(bytes: [u8], format: Format?) -> Reading {
   text = text_of(bytes)
   match format else guess_format(text) {
-    :json => json_reader.parse_with_lines(text)
-    :blocks => block_reader.parse_with_lines(text)
+    :json => json_reader.parse(text)
+    :blocks => block_reader.parse(text)
   }
 }
 

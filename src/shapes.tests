@@ -2,7 +2,7 @@ import ./json_reader
 
 // Gives each child of the root a letter, which is the same for the same shape.
 fn pattern(text: Str) -> Text {
-  root = json_reader.parse(text)
+  root = json_reader.parse(text).root
   shapes = Shapes(root)
   var letters = Map<Shape, Int>(), result = ""
   for child in Place.root(root).children() {

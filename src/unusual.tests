@@ -1,7 +1,7 @@
 import ./json_reader
 
 fn unusual_values(count: Int, item: fn(Int) -> Text) -> List<Text> {
-  root = json_reader.parse("[{List.filled_by(count, item).join(",")}]")
+  root = json_reader.parse("[{List.filled_by(count, item).join(",")}]").root
   rare = UnusualFacts.among(Survey(root.children), List.filled_by(count, index => index)).rare
   rare.map((fact, surprise) => {
     expect fact.basis is :path
