@@ -83,9 +83,7 @@ pub fn read_words(edit input: Scanner, context: Context, edit words: List<Text>)
 // An operand of an expression may start with a brace, which then doesn't open a block.
 pub fn read_word(edit input: Scanner, context: Context, is_operand: Bool) -> Text {
   start = input.offset()
-  if context.has_expressions and skip_here_document(edit input, must_end: true) {
-    return input.text_since(start)
-  }
+  if context.has_expressions and skip_here_document(edit input) { return input.text_since(start) }
 
   is_quoted = input.peek_byte() is some('"' | '\'')
   if is_quoted and not skip_string(edit input, context, may_span_lines: true) {
@@ -141,8 +139,8 @@ fn skip_inner_here_document(edit input: Scanner, context: Context, is_in_bracket
   if context is :directive { return false }
   before = input.text[..input.offset()]
   if not is_in_brackets and ends_with_operand(before) { return false }
-  must_end = is_in_brackets and not ends_with_operand(before.trim_chars(spaces_and_joins))
-  skip_here_document(edit input, must_end)
+  is_certain = is_in_brackets and not ends_with_operand(before.trim_chars(spaces_and_joins))
+  if is_certain { skip_here_document(edit input) } else { skip_possible_here_document(edit input) }
 }
 
 fn ends_with_operand(text: Str) -> Bool {
@@ -177,7 +175,7 @@ fn skip_to_closing_brace(edit input: Scanner, depth: Int) -> Bool {
   if depth > max_template_nesting { return false }
   while not input.eat("}") {
     is_comment = skip_inner_comment(edit input) catch scan.ParseError(_) { return false }
-    if is_comment or skip_here_document(edit input, must_end: false) { continue }
+    if is_comment or skip_possible_here_document(edit input) { continue }
     was_skipped = if input.peek_byte() == '"' {
       skip_template(edit input, depth)
     } else if input.eat("\{") {
@@ -219,14 +217,36 @@ fn skip_variable(edit input: Scanner) -> Bool {
   true
 }
 
-// Skips from `<<END` or `<<-END` to just after an END that has a line to itself. If there's no
-// such END, it doesn't move.
-fn skip_here_document(edit input: Scanner, must_end: Bool) -> Bool {
+// This is for a `<<` that can't be anything else, so it's a mistake if the text never ends.
+fn skip_here_document(edit input: Scanner) -> Bool {
+  marker = opening_marker(input) else return false
+  if not skip_to_marker(edit input, marker) {
+    fail input.error("this text never reaches its {marker}")
+  }
+
+  true
+}
+
+// This is for a `<<` that could be a shift, or part of a word. It's taken for that if a number
+// follows it, or if the text never ends.
+fn skip_possible_here_document(edit input: Scanner) -> Bool {
+  marker = opening_marker(input) else return false
+  is_shift = marker[0].is_digit()
+  not is_shift and skip_to_marker(edit input, marker)
+}
+
+// Returns END if the rest of the line is `<<END` or `<<-END`.
+fn opening_marker(input: Scanner) -> Text? {
   var ahead = input
-  if not (ahead.eat("<<-") or ahead.eat("<<")) { return false }
+  if not (ahead.eat("<<-") or ahead.eat("<<")) { return none }
   marker = ahead.eat_while(marker_bytes)
-  if marker.is_empty() or not ahead.eat_until('\n').is_blank() { return false }
-  if not must_end and marker[0].is_digit() { return false }  // It's a shift by a number.
+  if marker.is_empty() or not ahead.eat_until('\n').is_blank() { none } else { marker }
+}
+
+// Skips to just after the marker on a later line that it has to itself, or else doesn't move.
+fn skip_to_marker(edit input: Scanner, marker: Str) -> Bool {
+  var ahead = input
+  _ = ahead.eat_until('\n')
   while ahead.eat("\n") {
     ahead.skip_while(blanks)
     var end = ahead
@@ -236,7 +256,6 @@ fn skip_here_document(edit input: Scanner, must_end: Bool) -> Bool {
     }
   }
 
-  if must_end { fail input.error("this text never reaches its {marker}") }
   false
 }
 
