@@ -49,6 +49,11 @@ test "an HCL expression is one value, whatever punctuation it has" {
   expect read("a = [{expression}]\nb = {expression}") == "a<>list(<{expression}>) b<{expression}>"
 }
 
+test "braces have to be closed in a word that starts as an object, but not in another" {
+  expect mistake("a = on ? \{}[\{]") == "1:10 a bracket in this word is never closed"
+  expect read("a = on ? b[\{]") == "a<on ? b[\{]>"
+}
+
 test "a comment inside a call doesn't end it" {
   expect read("p = f(\n  a, # 1) first\n  b\n)\nq = 2") == "p<f(\n  a, \n  b\n)> q<2>"
 }

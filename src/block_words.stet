@@ -91,40 +91,71 @@ pub fn read_word(edit input: Scanner, context: Context, is_operand: Bool) -> Tex
   }
 
   is_object = is_operand and input.eat("\{")
-  var open_brackets = Int(is_object), word = "", kept_from = start
-  while input.peek_byte() is some(byte) {
-    if open_brackets == 0 {
-      if word_ends.has(byte) or (byte == ',' and context.ends_at_comma) { break }
-      if (byte == ']' and context is :item) or input.rest.starts_with(join) { break }
+  var word = Word { start, is_object, pending_from: start }
+  if is_object { word.read_brackets(edit input, context) }
+  while input.peek_byte() is some(byte) and not ends_word(input, byte, context) {
+    if context.has_expressions and byte is '(' | '[' {
+      _ = input.next()
+      word.read_brackets(edit input, context)
     } else {
-      kept = input.text_since(kept_from)
-      space = read_space(edit input)
-      if not space.is_empty() or skip_inner_comment(edit input) {
-        word.add(kept)
-        word.add(space)
-        kept_from = input.offset()
-        continue
-      }
+      skip_piece(edit input, byte, context, is_in_brackets: false)
     }
-
-    if byte == '"' and skip_string(edit input, context, may_span_lines: false) { continue }
-    if byte == '<' and skip_inner_here_document(edit input, context, open_brackets > 0) { continue }
-    if skip_variable(edit input) { continue }
-    if context.has_expressions and (byte is '(' | '[' or (is_object and byte == '{')) {
-      open_brackets += 1
-    } else if open_brackets > 0 and (byte is ')' | ']' or (is_object and byte == '}')) {
-      open_brackets -= 1
-    }
-
-    _ = input.eat("\\")
-    _ = input.next()
   }
 
-  if open_brackets > 0 {
-    fail input.error_at(start, "a bracket in this word is never closed")
+  word.kept + input.text_since(word.pending_from)
+}
+
+// This goes for a byte that's outside the word's own brackets and strings.
+fn ends_word(input: Scanner, next: u8, context: Context) -> Bool {
+  match next {
+    ',' => context.ends_at_comma
+    ']' => context is :item
+    '\\' => input.rest.starts_with(join)
+    else => word_ends.has(next)
+  }
+}
+
+// A word that's being read. Its text so far is `kept`, and then the file's from `pending_from` on.
+type Word { start: Size, is_object: Bool, kept: Text = "", pending_from: Size }
+
+// Starts just after an opening bracket, and reads on through the one that closes it. Braces only
+// count in a word that starts as an object.
+fn Word.read_brackets(edit self, edit input: Scanner, context: Context) {
+  var depth = 1
+  while depth > 0 {
+    byte =
+      input.peek_byte() else fail input.error_at(@start, "a bracket in this word is never closed")
+    if @read_space_or_comment(edit input) { continue }
+    if byte is '(' | '[' or (@is_object and byte == '{') { depth += 1 }
+    if byte is ')' | ']' or (@is_object and byte == '}') { depth -= 1 }
+    skip_piece(edit input, byte, context, is_in_brackets: true)
+  }
+}
+
+// Inside brackets a comment is left out, and a joining backslash reads as a space. Returns false if
+// neither a space nor a comment comes next.
+fn Word.read_space_or_comment(edit self, edit input: Scanner) -> Bool {
+  pending = input.text_since(@pending_from)
+  space = read_space(edit input)
+  if space.is_empty() and not skip_inner_comment(edit input) { return false }
+  @kept.add(pending)
+  @kept.add(space)
+  @pending_from = input.offset()
+  true
+}
+
+// Skips a string, a here document, a variable, an escape or else one character.
+fn skip_piece(edit input: Scanner, next: u8, context: Context, is_in_brackets: Bool) {
+  is_skipped = match next {
+    '"' => skip_string(edit input, context, may_span_lines: false)
+    '<' => skip_inner_here_document(edit input, context, is_in_brackets)
+    '$' => skip_variable(edit input)
+    else => false
   }
 
-  word + input.text_since(kept_from)
+  if is_skipped { return }
+  _ = input.eat("\\")
+  _ = input.next()
 }
 
 // Skips a comment that's inside an expression's brackets, but not the path in `url(//a/#b)`.
