@@ -9,7 +9,7 @@ import ./line_numbers { Margin }
 import ./overview
 import ./reader { Format }
 import ./screen { Dimensions, Extent, Screen, TooNarrow }
-import ./search
+import ./search { Results }
 
 // Fits a large JSON or brace-delimited settings file on one screen.
 data Options {
@@ -32,13 +32,18 @@ Options is cli.Cli {
   format as "--format"
 }
 
-// A command that ssh runs has no terminal, and then the classic size is the best guess.
-fn terminal_size() -> Dimensions {
-  if Terminal.size(:output) is :ok(columns, rows) and columns > 0 and rows > 0 {
-    return Dimensions { rows: max(rows - 1, 1), columns }
-  }
+fn Options.shows_lines(self) -> Bool { @line_numbers or @find is not none }
 
-  Dimensions { rows: 23, columns: 80 }
+// What a run prints, and how it then exits.
+data Answer { screen: Screen, exit_code: u8 = 0 }
+
+data Failure { exit_code: u8, message: Text }
+
+fn main() -> u8 {
+  options = cli.read<Options>("glance") catch e { return cli.report(e) }
+  run(options) catch failure {
+    return io.report(failure.exit_code, "glance: {system.unquoted_line(failure.message)}")
+  }
 }
 
 // Returns the exit code.
@@ -88,6 +93,15 @@ fn run(options: Options) -> u8 {
     any search.draw(_, _, _, _) returned found { io.printed() == found.screen.text() }
   }
 
+  label = checked_label(options)
+  limits = limits_for(options)
+  answer = answer_or_explain(read_input(options.file), options, label, limits)
+  print(answer.screen)
+  answer.exit_code
+}
+
+// Returns the label to open, if it and `--find` make sense together.
+fn checked_label(options: Options) -> SearchLabel {
   label = SearchLabel.parse(options.open)
     else fail Failure { exit_code: 2, message: "--open needs a label, such as @12 or @12+3" }
 
@@ -99,28 +113,55 @@ fn run(options: Options) -> u8 {
     fail Failure { exit_code: 2, message: "{label.text()} continues a search, so it needs --find" }
   }
 
+  label
+}
+
+fn limits_for(options: Options) -> Dimensions {
   terminal = terminal_size()
-  limits = Dimensions {
+  Dimensions {
     rows: options.rows else terminal.rows,
     columns: options.columns else terminal.columns,
   }
+}
 
-  bytes = io.reader_or_stdin(options.file?.path()).read_all() catch e {
-    fail Failure { exit_code: 2, message: "{e}" }
+// A command that ssh runs has no terminal, and then the classic size is the best guess.
+fn terminal_size() -> Dimensions {
+  if Terminal.size(:output) is :ok(columns, rows) and columns > 0 and rows > 0 {
+    return Dimensions { rows: max(rows - 1, 1), columns }
   }
 
-  {
-    if options.find is some(wanted) {
-      results = search.draw(reader.parse_with_lines(bytes, options.format), wanted, label, limits)
-      print(results.screen)
-      if results.total == 0 { return 4 }
-    } else if options.line_numbers {
-      source = reader.parse_with_lines(bytes, options.format)
-      print(overview.draw(source.root, label.part, limits, Margin.of(source)))
-    } else {
-      print(overview.draw(reader.parse(bytes, options.format), label.part, limits))
-    }
-  } catch e {
+  Dimensions { rows: 23, columns: 80 }
+}
+
+fn read_input(file: cli.FileOrDash?) -> List<u8> {
+  io.reader_or_stdin(file?.path()).read_all() catch e {
+    fail Failure { exit_code: 2, message: "{e}" }
+  }
+}
+
+// Lines take time to find, so they're only read for a margin or a search.
+fn answer_for(bytes: [u8], options: Options, label: SearchLabel, limits: Dimensions) -> Answer {
+  if not options.shows_lines() {
+    return Answer { screen: overview.draw(reader.parse(bytes, options.format), label.part, limits) }
+  }
+
+  source = reader.parse_with_lines(bytes, options.format)
+  if options.find is some(wanted) {
+    Results { screen, total } = take search.draw(source, wanted, label, limits)
+    return Answer { screen, exit_code: if total == 0 { 4 } else { 0 } }
+  }
+
+  Answer { screen: overview.draw(source.root, label.part, limits, Margin.of(source)) }
+}
+
+// Puts into words each reason why a file can't be shown.
+fn answer_or_explain(
+  bytes: [u8],
+  options: Options,
+  label: SearchLabel,
+  limits: Dimensions,
+) -> Answer {
+  answer_for(bytes, options, label, limits) catch e {
     fail match e {
       scan.ParseError(mistake) => Failure {
         exit_code: 1,
@@ -142,25 +183,16 @@ fn run(options: Options) -> u8 {
         exit_code: 2,
         message: "too few columns for {never_cut(options)}; {narrow.enough_columns} are enough",
       }
-      io.Error(reason) => Failure { exit_code: 3, message: "the output is incomplete: {reason}" }
     }
   }
-
-  0
 }
 
-fn print(page: Screen) { io.with_stdout(add => add(page.text())) }
-
-fn never_cut(options: Options) -> Text {
-  has_lines = options.line_numbers or options.find is not none
-  if has_lines { "line numbers, counts and labels" } else { "a fold's count and label" }
+fn never_cut(options: Options) -> Str {
+  if options.shows_lines() { "line numbers, counts and labels" } else { "a fold's count and label" }
 }
 
-data Failure { exit_code: u8, message: Text }
-
-fn main() -> u8 {
-  options = cli.read<Options>("glance") catch e { return cli.report(e) }
-  run(options) catch failure {
-    return io.report(failure.exit_code, "glance: {system.unquoted_line(failure.message)}")
+fn print(page: Screen) {
+  io.with_stdout(add => add(page.text())) catch e {
+    fail Failure { exit_code: 3, message: "the output is incomplete: {e}" }
   }
 }
