@@ -1,13 +1,14 @@
 // Draws the overview. A row holds one entry, one fold, or an entry with a fold for what's inside.
 import ./entries { Entry, Place }
+import ./entry_rows { Frame }
 import ./folds { Fold, Label }
 import ./line_numbers { Margin, no_margin }
 import ./long_values
 import ./notes
 import ./plan { Plan, Section }
-import ./row_text { min_rows_for_heading }
+import ./row_text { ends_with_fold, min_rows_for_heading }
 import ./screen {
-  Dimensions, Extent, Screen, TooNarrow, ellipsis, fit, fit_end, fits, plain_text_fits, width,
+  Dimensions, Extent, Screen, TooNarrow, ellipsis, fit, fit_end, fits, is_plain, width,
 }
 import ./summaries
 import ./wording
@@ -123,24 +124,24 @@ fn heading(path: [Place], label: Label, count: Int, has_folds: Bool, columns: Ex
 }
 
 // Indentation may take a third of the screen. What's deeper is reached by its label.
-fn can_open(section: Section, rank: Int, columns: Int, margin: Margin) -> Bool {
-  (section.depth + 1) * indent_columns <= columns / 3
-    and whole_row(section, rank, alike_mark(section, rank), columns - margin.width) is none
+fn can_open(section: Section, rank: Int, columns: Extent, margin: Margin) -> Bool {
+  if (section.depth + 1) * indent_columns > columns / 3 { return false }
+  frame = Frame.in_overview(columns, margin.width, indent(section), alike_mark(section, rank))
+  frame.whole(section.ranking.siblings[rank].place) is none
 }
 
-fn indent(section: Section) -> Text { " ".repeat(section.depth * indent_columns) }
+fn indent(section: Section) -> Text {
+  claim is_plain(result)
+
+  " ".repeat(section.depth * indent_columns)
+}
 
 // Says how many siblings an example stands for.
 fn alike_mark(section: Section, rank: Int) -> Text {
+  claim is_plain(result)
+
   count = section.ranking.group(section.ranking.siblings[rank]).count
   if section.ranking.is_example(rank) and count > 1 { " (1 of {count} alike)" } else { "" }
-}
-
-// Returns the row that shows an entry with all that's in it, if that leaves room for its mark.
-fn whole_row(section: Section, rank: Int, mark: Str, columns: Int) -> Text? {
-  spaces = indent(section)
-  spaces
-    + try row_text.whole(section.ranking.siblings[rank].place, spaces.size + mark.size, columns)
 }
 
 // `entries` counts those that the rows show, and those that their folds say they hide.
@@ -170,9 +171,9 @@ fn Page.add_heading(edit self, path: [Place], label: Label) {
 
 // `lead` is what the row has in the margin.
 fn Page.add_text(edit self, lead: Str, text: Str) {
-  proved require fits(lead, @margin.width) and @room() >= 0
+  proved require fits(lead, @margin.width) and fits(text, @room())
 
-  @rows.push(lead + fit(text, @room()))
+  @rows.push(lead + text)
 }
 
 // Adds a note to the last row, in the columns that it has left.
@@ -219,7 +220,13 @@ fn Page.add_section(edit self, edit layout: Plan, section: Section) {
 }
 
 fn Page.add_folded_siblings(edit self, section: Section) {
-  proved require section.ranking.is_of(@root)
+  proved require section.ranking.is_of(@root) and section.has_fold()
+  claim if @columns >= ample_columns { succeeds }
+  claim if succeeds { @rows.size == old @rows.size + 1 }
+  claim if succeeds {
+    @entries == old @entries + section.ranking.entries_from(section.end)
+  }
+
   claim if succeeds {
     @rows.last() is some(row) and row.starts_with(@margin.blank())
   }
@@ -230,7 +237,11 @@ fn Page.add_folded_siblings(edit self, section: Section) {
   }
 
   title = "{indent(section)}{ellipsis} {summaries.title(section.ranking, section.end)}"
-  @add_fold(@margin.blank(), title, Fold.after(section.ranking, section.end))
+  fold = Fold.after(section.ranking, section.end)
+  proof a_tag_fits_in_ample_columns(@root, fold, @margin)
+  text = row_text.folded(title, fold.hidden, fold.label.text(), @room(), @columns)
+    else fail @too_narrow()
+  @add_fold(@margin.blank(), text, fold)
   @add_note(summaries.remarks(section.ranking, section.end))
 }
 
@@ -257,46 +268,48 @@ fn Page.add_sibling(edit self, section: Section, rank: Int, is_open: Bool) {
   place = section.ranking.siblings[rank].place
   lead = @margin.for_entry(place.number)
   mark: Text = if section.has_fold() { alike_mark(section, rank) } else { "" }
+  frame = Frame.in_overview(@columns, @margin.width, indent(section), mark)
   var is_folded = false
   @entries += 1
   if is_open {
-    @add_text(lead, indent(section) + wording.title(place) + mark)
-  } else if whole_row(section, rank, mark, @room()) is some(row) {
-    @add_text(lead, row + mark)
-    @entries += place.entry.size - 1
-  } else if place.entry.size == 1 {
-    @add_value(lead, indent(section) + wording.leaf(place), Label { number: place.number })
+    @add_text(lead, fit(frame.title(place), @room()))
   } else {
-    @add_fold(lead, indent(section) + wording.title(place) + mark, Fold.inside(place))
-    is_folded = true
+    row = frame.row(place) else fail @too_narrow()
+    if row.fold is some(fold) {
+      @add_fold(lead, row.text, fold)
+      is_folded = true
+    } else {
+      @add_text(lead, row.text)
+      @entries += place.entry.size - 1
+    }
   }
 
   @add_note(notes.on_sibling(section.ranking, rank, is_folded))
 }
 
-fn Page.add_value(edit self, lead: Str, text: Str, label: Label) {
-  proved require fits(lead, @margin.width) and @room() >= 0
+proof fn a_tag_fits_in_ample_columns(root: Entry, fold: Fold, margin: Margin) {
+  require fold.is_true_of(root)
+  claim margin.width + "[{fold.hidden} hidden {fold.label.text()}]".size <= ample_columns
 
-  tag = row_text.cut_tag(text, label, @margin.width, @columns) else ""
-  if tag.size > @room() { return @add_text(lead, text) }
-  start = fit(text, @room() - tag.size)
-  proof plain_text_fits(tag)
-  @rows.push(lead + start + tag)
+  prove "{fold.hidden}".size <= 17
+  prove "{fold.label.number}".size <= 17
+
+  // A list can't have as many items as a Size can count.
+  prove fold.label.skipped < 10_000_000_000_000_000
+  prove "{fold.label.skipped}".size <= 16
+  prove fold.label.text().size <= 35
 }
 
-fn Page.add_fold(edit self, lead: Str, title: Str, fold: Fold) {
+// `text` is the rest of the fold's row.
+fn Page.add_fold(edit self, lead: Str, text: Str, fold: Fold) {
   proved require fold.is_true_of(@root) and fits(lead, @margin.width)
-  claim if @columns >= ample_columns { succeeds }
-  claim if succeeds { @entries == old @entries + fold.hidden }
-  claim if succeeds {
-    @rows.last() is some(row)
-      and (row.ends_with("[{fold.hidden} hidden {fold.label.text()}]")
-        or row.ends_with("+{fold.hidden} {fold.label.text()}"))
-  }
+  proved require fits(text, @room()) and ends_with_fold(text, fold.hidden, fold.label.text())
+  claim @rows.size == old @rows.size + 1 and @entries == old @entries + fold.hidden
+  claim @rows.last() is some(row)
+    and (row.ends_with("[{fold.hidden} hidden {fold.label.text()}]")
+      or row.ends_with("+{fold.hidden} {fold.label.text()}"))
 
-  tag = row_text.fold_tag(fold.hidden, fold.label.text(), @columns)
-  if tag.size > @room() { fail @too_narrow() }
-  @rows.push(lead + row_text.folded(title, tag, @room()))
+  @add_text(lead, text)
   @entries += fold.hidden
   @has_folds = true
 }

@@ -1,6 +1,7 @@
 // Draws a search. Each match takes one row, and those that don't fit are left in a fold.
 import ./entries { Place, Source }
-import ./folds { Fold, Label, SearchLabel }
+import ./entry_rows { Frame }
+import ./folds { Label, SearchLabel }
 import ./matches { Match }
 import ./overview { UnknownLabel }
 import ./row_text { min_rows_for_heading }
@@ -102,9 +103,8 @@ fn heading(count: Int, label: SearchLabel) -> Text {
 fn fold_row(source: Source, hidden: Int, next: SearchLabel, columns: Extent) -> Text {
   claim if succeeds and next.shown is some(seen) { ends_with_fold(result, hidden, next.part, seen) }
 
-  tag = row_text.fold_tag(hidden, next.text(), columns)
-  if tag.size > columns { fail too_narrow(source) }
-  row_text.folded("{ellipsis} more matches", tag, columns)
+  row_text.folded("{ellipsis} more matches", hidden, next.text(), columns, columns)
+    else fail too_narrow(source)
 }
 
 // Returns a row for each match, in the file's order.
@@ -150,27 +150,9 @@ fn match_row(source: Source, found: Match, columns: Extent) -> Text {
   }
 
   lead = lead_of(source, found)
-  entry = entry_text(found.place, lead.size, columns) else fail too_narrow(source)
+  entry = Frame.in_search(columns, lead.size).row(found.place) else fail too_narrow(source)
   proof plain_text_fits(lead)
-  lead + entry
-}
-
-// Returns none if the columns that are `taken` don't fit, or leave no room for the entry's tag.
-fn entry_text(place: Place, taken: Int, columns: Extent) -> Text? {
-  claim if result is some(shown) { fits(shown, columns - taken) }
-
-  if row_text.whole(place, taken, columns) is some(whole) { return whole }
-  room = columns - taken
-  if place.entry.size > 1 {
-    fold = Fold.inside(place)
-    tag = row_text.fold_tag(fold.hidden, fold.label.text(), columns)
-    return if tag.size > room { none } else { row_text.folded(wording.title(place), tag, room) }
-  }
-
-  text = wording.leaf(place)
-  tag = row_text.cut_tag(text, Label { number: place.number }, taken, columns) else ""
-  proof plain_text_fits(tag)
-  if tag.size > room { none } else { fit(text, room - tag.size) + tag }
+  lead + entry.text
 }
 
 // This is enough for `1 in @2:  [cut @3]` and for `+1 @2+3/4`, however large their numbers are.
