@@ -200,7 +200,7 @@ counts is only tested. So is the heading's count.
 | What | Where |
 |-|-|
 | Both formats are read back as they were written | src/block_syntax.tests, src/model.tests |
-| HCL's expressions, untidy indentation and JSON's comments don't change the entries | src/expressions.tests, src/margins.tests, src/reader.tests |
+| HCL's expressions, untidy indentation and JSON's comments don't change the entries | src/expressions.tests, src/indentation.tests, src/reader.tests |
 | A here document keeps all its text, anywhere in an expression, and that text changes no entry | src/expressions.tests |
 | Wrapping a statement with a backslash changes only line numbers | src/wrapping.tests |
 | A JSON name loses none of its text, even a lone surrogate | src/json_reader.tests |

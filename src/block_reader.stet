@@ -6,7 +6,7 @@
 //     name = [a, b]        a list
 import scan { Scanner }
 import ./block_words {
-  Context, margin_at, read_space, read_word, read_words, skip_gap, skip_quoted,
+  Context, indentation_at, read_space, read_word, read_words, skip_quoted, skip_to_entry,
 }
 import ./entries { Entry, Reading, max_nesting }
 
@@ -74,7 +74,7 @@ fn read_children(
   start = input.offset()
   var children = List<Entry>()
   loop {
-    pass.new_line = skip_gap(edit input) else pass.new_line
+    pass.new_line = skip_to_entry(edit input) else pass.new_line
     if input.is_at_end() {
       if container is :file { return children }
       fail input.error_at(start - 1, "this is never closed by a {container.closer}")
@@ -145,7 +145,7 @@ fn read_container(edit input: Scanner, name: Str, depth: Int, edit pass: Pass) -
 // HCL's `[for k, v in m : v]` is one expression.
 fn starts_with_for(input: Scanner) -> Bool {
   var ahead = input
-  _ = skip_gap(edit ahead)
+  _ = skip_to_entry(edit ahead)
   if not ahead.eat("for") or read_space(edit ahead) != " " { return false }
   if ahead.eat_while(name_bytes).is_empty() { return false }
   if ahead.eat(",") { return true }
@@ -199,13 +199,14 @@ fn read_continuation(
   start: Size,
   edit words: List<Text>,
 ) {
-  margin = margin_at(input.text, start, pass.new_line)
+  indentation = indentation_at(input.text, start, pass.new_line)
   var ahead = input, more = List<Text>(), line_context = context
   while ahead.peek_byte() == '\n' {
-    new_line = skip_gap(edit ahead) else panic("it started at a line's end")
+    new_line = skip_to_entry(edit ahead) else panic("it started at a line's end")
 
     // A tab may have any width, so another mix of tabs and spaces counts as further.
-    if pass.may_run_on and not margin.starts_with(margin_at(ahead.text, ahead.offset(), new_line)) {
+    if pass.may_run_on
+        and not indentation.starts_with(indentation_at(ahead.text, ahead.offset(), new_line)) {
       if line_context is :directive and starts_with_assignment(ahead) { line_context = :loose }
       read_words(edit ahead, line_context, edit more)
     }

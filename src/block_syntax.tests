@@ -80,15 +80,15 @@ type Writer { style: Style, text: Text = "", lines: List<Int> = [1] }
 
 fn Writer.start_entry(edit self) { @lines.push(1 + @text.count("\n")) }
 
-fn Writer.margin(self, depth: Int) -> Text {
+fn Writer.indentation(self, depth: Int) -> Text {
   if @style.indent_by_tabs { "\t".repeat(depth) } else { "  ".repeat(depth) }
 }
 
 // Indentation says where a statement ends, so an entry only shares a line that has the right one.
 fn Writer.indent(edit self, depth: Int) {
   line = @text.cut_last('\n').1 else @text
-  if line.size - line.trim_start().size == @margin(depth).size { return }
-  @text.add(if line.is_empty() { @margin(depth) } else { "\n" + @margin(depth) })
+  if line.size - line.trim_start().size == @indentation(depth).size { return }
+  @text.add(if line.is_empty() { @indentation(depth) } else { "\n" + @indentation(depth) })
 }
 
 // Returns the entries that were written.
@@ -113,7 +113,7 @@ fn Writer.add_body(edit self, name: Str, body: Body, depth: Int) -> Entry {
       Entry(:statement, name, value)
     }
     :continued(words) => {
-      value = @add_words(words, "\n" + @margin(depth + 1))
+      value = @add_words(words, "\n" + @indentation(depth + 1))
       @text.add(";\n")
       Entry(:statement, name, value)
     }

@@ -35,7 +35,7 @@ pub fn read_space(edit input: Scanner) -> Str {
 
 // Skips to the start of the next entry, or to the end of the file. Returns where the last new line
 // on the way starts, not counting one that's joined.
-pub fn skip_gap(edit input: Scanner) -> Size? {
+pub fn skip_to_entry(edit input: Scanner) -> Size? {
   var new_line: Size? = none
   loop {
     _ = read_space(edit input)
@@ -292,7 +292,7 @@ fn skip_to_marker(edit input: Scanner, marker: Str) -> Bool {
 
 // Returns the indentation of the line that has this offset, or of the first that it's joined to. A
 // comment may end with a backslash too, so it's told of an earlier line that isn't joined.
-pub fn margin_at(text: Str, offset: Size, new_line: Size) -> Str {
+pub fn indentation_at(text: Str, offset: Size, new_line: Size) -> Str {
   var start = line_start(text, offset)
   while start > new_line and text[..start].ends_with(join) { start = line_start(text, start - 1) }
   text[start..text.bytes.skip(start, blanks)]

@@ -39,19 +39,19 @@ pub fn entry_starts(text: Str) -> List<Size> {
   loop {
     _ = input.eat_until_one_of(punctuation)
     match input.peek_byte() else return starts {
-      '/' => skip_gap(edit input)
+      '/' => skip_to_token(edit input)
       '"' => _ = skip_quoted(edit input, may_span_lines: false)
       else => {
         _ = input.next()
-        skip_gap(edit input)
+        skip_to_token(edit input)
         if input.peek_byte() is not some(']' | '}') { starts.push(input.offset()) }
       }
     }
   }
 }
 
-// Skips spaces and comments as the library does, which ends a `//` comment at a CR too.
-fn skip_gap(edit input: scan.Scanner) {
+// Skips spaces and comments as the JSON library does, which ends a `//` comment at a CR too.
+fn skip_to_token(edit input: scan.Scanner) {
   loop {
     input.skip_while(spaces)
     if input.eat("//") {

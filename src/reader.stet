@@ -3,7 +3,7 @@ part proofs/reader
 
 import scan
 import ./block_reader
-import ./block_words { skip_gap }
+import ./block_words { skip_to_entry }
 import ./entries { Entry, Reading, Source }
 import ./json_reader
 
@@ -78,13 +78,13 @@ pub proof fn line_ends_make_no_difference(text: Str, ending: Str, saved: Str) {
 // This only looks at the start, so that damaged JSON is reported, and isn't read as blocks.
 fn guess_format(text: Str) -> Format {
   var input = scan.new(text)
-  _ = skip_gap(edit input)
+  _ = skip_to_entry(edit input)
   if input.eat("[") {
     return if is_section_name(input) { :blocks } else { :json }
   }
 
   if not input.eat("\{") { return :blocks }
-  _ = skip_gap(edit input)
+  _ = skip_to_entry(edit input)
   if input.peek_byte() is some('"' | '}') { :json } else { :blocks }
 }
 

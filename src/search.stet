@@ -114,12 +114,12 @@ fn match_rows(source: Source, shown: [Match], columns: Extent) -> List<Text> {
   }
 
   claim if succeeds {
-    every at, found in in_file_order(shown) { result[at].starts_with(lead_of(source, found)) }
+    every at, found in sorted_by_number(shown) { result[at].starts_with(lead_of(source, found)) }
   }
 
   paths = parents_paths(source, shown, columns)
   var rows = List<Text>()
-  for found in in_file_order(shown) {
+  for found in sorted_by_number(shown) {
     var row = match_row(source, found, columns), remarks = List<Text>()
     if found.copies > 1 { remarks.push("x{found.copies}") }
     if paths.get(found.parent) is some(path) { remarks.push(path) }
@@ -130,7 +130,8 @@ fn match_rows(source: Source, shown: [Match], columns: Extent) -> List<Text> {
   rows
 }
 
-fn in_file_order(shown: [Match]) -> List<Match> {
+// Entries are numbered in the file's order.
+fn sorted_by_number(shown: [Match]) -> List<Match> {
   from shown
   claim is_permutation(result, shown)
 

@@ -1,16 +1,16 @@
 // Expects a file to have the same settings however untidily it's indented.
 import ./reader
 
-table Margin | text: Str {
-  nothing    | ""
-  space      | " "
-  spaces     | "    "
-  tab        | "\t"
-  mixed      | "\t  "
+table Indentation | text: Str {
+  nothing         | ""
+  space           | " "
+  spaces          | "    "
+  tab             | "\t"
+  mixed           | "\t  "
 }
 
 type Sort = setting | joined | block | block_below
-data Line { margin: Margin, sort: Sort }
+data Line { indentation: Indentation, sort: Sort }
 
 // `preamble` is one entry, and has a semicolon that ends nothing.
 table Dialect | sign: Str | ending: Str | preamble: Str {
@@ -31,7 +31,7 @@ test "indentation and line endings don't change a file's settings" (
   var text: Text = dialect.preamble, names: List<Text> = ["first"]
   for index, line in lines {
     names.push("n{index}")
-    text.add("{line.margin.text}n{index}")
+    text.add("{line.indentation.text}n{index}")
     text.add(match line.sort {
       :setting => "{dialect.sign}1{dialect.ending}\n"
       :joined => "{dialect.sign}1 \\\n2{dialect.ending}\n"
@@ -44,8 +44,8 @@ test "indentation and line endings don't change a file's settings" (
 }
 
 test "a statement runs on if it looks indented further with some width of tab" {
-  first = each(Margin.all).text
-  next = each(Margin.all).text
+  first = each(Indentation.all).text
+  next = each(Indentation.all).text
   tab = " ".repeat(each(2, 4, 8))
   if next.replace("\t", tab).size > first.replace("\t", tab).size {
     expect names_in("{first}a 1\n{next}2;") == ["a"]
