@@ -1,7 +1,5 @@
-import ./entries { Place }
-import ./ranking { rank }
+import ./ranking_helpers { ranked }
 import ./reader
-import ./shapes { Shapes }
 
 // An `own` block has a name to itself.
 type Name = own | a | b
@@ -15,7 +13,7 @@ test "the groups are the same in whatever order the siblings come" (blocks: List
   })
 
   root = reader.parse(lines.join(""), :blocks)
-  ranking = rank(Place.root(root), Shapes(root))
+  ranking = ranked(root)
   expect groups_of(ranking.siblings) == ranking.groups
   expect groups_of(ranking.siblings.reversed()) == ranking.groups
 }

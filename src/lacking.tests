@@ -1,10 +1,8 @@
 // Takes values away from some of many hosts, and works out from the rule in NOTES.md which hosts
 // are unusual for it, and what their notes say.
-import ./entries { Place }
 import ./notes
-import ./ranking { rank }
+import ./ranking_helpers { expect_lacking_hosts_first, is_few, ranked }
 import ./reader
-import ./shapes { Shapes }
 
 // The ways in which a file can have several values at one path.
 type Style = json_items | hcl_items | statements | titles | inner_statements
@@ -70,13 +68,13 @@ fn file_text(style: Style, hosts: [Host], strangers: Strangers) -> Text {
 // Returns, for each host, the common values that it's unusual for lacking.
 fn unusual_lacks(hosts: [Host], name: Name) -> List<List<Int>> {
   lists = hosts.map(host => copy (host.get(name) else panic("every host has every name")))
-  is_few = List.filled_by(hosts.size + 1, count => {
-    hosts.size >= 3 and if hosts.size <= 19 { count <= 1 } else { 10 * count <= hosts.size }
-  })
-
-  common = [1, 2, 3].filter(value => is_few[lists.count(list => not list.has(value))])
+  common = [1, 2, 3].filter(value => is_few(lists.count(list => not list.has(value)), hosts.size))
   lacks = lists.map(list => common.filter(value => not list.has(value)))
-  if is_few[lacks.count(each => not each.is_empty())] { lacks } else { List.filled(hosts.size, []) }
+  if is_few(lacks.count(each => not each.is_empty()), hosts.size) {
+    lacks
+  } else {
+    List.filled(hosts.size, [])
+  }
 }
 
 test "just the hosts that lack a common value are said to, and they come before ordinary ones" (
@@ -88,11 +86,10 @@ test "just the hosts that lack a common value are said to, and they come before 
 ) {
   hosts = make_hosts(count, changes, has_own_values)
   root = reader.parse(file_text(style, hosts, strangers), none)
-  ranking = rank(Place.root(root), Shapes(root))
+  ranking = ranked(root)
   for name in Name.all {
     (path, length) = note_words(style, name)
     lacks = unusual_lacks(hosts, name)
-    var has_seen_ordinary = false
     for at, sibling in ranking.siblings {
       if ranking.is_example(at) or sibling.place.index >= count { continue }
       remarks = notes.on_sibling(ranking, at, is_folded: false)
@@ -100,13 +97,8 @@ test "just the hosts that lack a common value are said to, and they come before 
       is_told = remarks.any(remark => remark.starts_with("{path}=") or remark.starts_with(length))
       expect remarks.filter(remark => remark.starts_with("{path} lacks ")).sorted()
         == if is_told { [] } else { missing.map(value => "{path} lacks {value} (unusual)") }
-
-      if not missing.is_empty() and not sibling.is_repeat { expect not has_seen_ordinary }
-      if remarks.is_empty() { has_seen_ordinary = true }
     }
 
-    // An unusual host is only the example if there's no ordinary one.
-    example = try ranking.siblings.first_where(sibling => sibling.place.index < count)
-    if has_seen_ordinary { expect lacks[example.place.index].is_empty() }
+    expect_lacking_hosts_first(ranking, lacks)
   }
 }

@@ -1,10 +1,8 @@
 // Takes values away from the blocks or records that share a path in each of many hosts, and works
 // out from the rule in NOTES.md what each host is unusual for lacking under each title.
-import ./entries { Place }
 import ./notes
-import ./ranking { rank }
+import ./ranking_helpers { expect_lacking_hosts_first, is_few, ranked }
 import ./reader
-import ./shapes { Shapes }
 
 // The ways to write a value V, and a block with the title T around its values B.
 table Style  | value: Str  | block: Str                      | path: Str {
@@ -57,18 +55,14 @@ fn block_text(style: Style, block: Block) -> Text {
   style.block.replace("T", "{block.title}").replace("B", values.join(" "))
 }
 
-fn is_few(count: Int, hosts: [Host]) -> Bool {
-  hosts.size >= 3 and if hosts.size <= 19 { count <= 1 } else { 10 * count <= hosts.size }
-}
-
 // Returns, for each host, the common values that it's unusual for lacking under this title, or else
 // under all of them.
 fn unusual_lacks(hosts: [Host], title: Int?) -> List<List<Int>> {
   parts = hosts.map(host => host.filter(block => title is none or title == block.title))
-  common = [1, 2].filter(value => is_few(parts.count(blocks => not has(blocks, value)), hosts))
+  common = [1, 2].filter(value => is_few(parts.count(blocks => not has(blocks, value)), hosts.size))
   lacks =
     parts.map(blocks => common.filter(value => not blocks.is_empty() and not has(blocks, value)))
-  if is_few(lacks.count(each => not each.is_empty()), hosts) {
+  if is_few(lacks.count(each => not each.is_empty()), hosts.size) {
     lacks
   } else {
     List.filled(hosts.size, [])
@@ -94,17 +88,15 @@ test "just the hosts that lack a common value under a title are said to, and the
   }
 
   root = reader.parse(file_text(style, hosts), none)
-  ranking = rank(Place.root(root), Shapes(root))
-  var has_seen_ordinary = false
+  ranking = ranked(root)
   for at in 1..count {
     remarks = notes.on_sibling(ranking, at, is_folded: false)
     lacks = expected[ranking.siblings[at].place.index]
     expect remarks.filter(remark => remark.starts_with("{style.path} lacks ")).sorted()
       == lacks.sorted()
-    if has_seen_ordinary { expect lacks.is_empty() }
-    if remarks.is_empty() { has_seen_ordinary = true }
   }
 
-  // An unusual host is only the example if there's no ordinary one.
-  if has_seen_ordinary { expect expected[ranking.siblings[0].place.index].is_empty() }
+  // Each host has values of its own, so none is let off as a repeat or as another shape's example.
+  expect ranking.groups.size == 1 and not ranking.siblings.any(sibling => sibling.is_repeat)
+  expect_lacking_hosts_first(ranking, expected)
 }

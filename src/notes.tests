@@ -1,12 +1,10 @@
-import ./entries { Place }
-import ./ranking { rank }
+import ./ranking_helpers { ranked }
 import ./reader
-import ./shapes { Shapes }
 
 // Returns the note on the child of the root that's at this index.
 fn note(text: Str, index: Int, is_folded: Bool = true) -> Text {
   root = reader.parse(text, none)
-  ranking = rank(Place.root(root), Shapes(root))
+  ranking = ranked(root)
   found =
     ranking.siblings.find_where(sibling => sibling.place.index == index) else panic("no child")
   on_sibling(ranking, found, is_folded).join("; ")

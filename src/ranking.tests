@@ -1,9 +1,10 @@
 import ./json_reader
+import ./ranking_helpers { ranked }
 
 // Returns the positions of the root's children, in the order in which they get a row.
 fn order(text: Str) -> List<Int> {
   root = json_reader.parse(text).root
-  rank(Place.root(root), Shapes(root)).siblings.map(sibling => sibling.place.index)
+  ranked(root).siblings.map(sibling => sibling.place.index)
 }
 
 test "every shape has an example before any has a second" {

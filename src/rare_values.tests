@@ -1,10 +1,8 @@
 // Gives any number of extra values to some of many hosts, and works out from the rule in NOTES.md
 // which values are unusual.
-import ./entries { Place }
 import ./notes
-import ./ranking { rank }
+import ./ranking_helpers { is_few, ranked }
 import ./reader
-import ./shapes { Shapes }
 
 // How a value V is written under the key K, and how a note gives one that's under the key `a`.
 table Style  | value: Str       | remark: Str         | has_key: Bool {
@@ -34,7 +32,7 @@ fn is_unusual(hosts: [List<Int>], value: Int) -> Bool {
   holders = count_holders(hosts, value)
   rare = List.filled_by(13, each => each).filter(each => count_holders(hosts, each) <= holders)
   with_rare = hosts.count(host => host.any(each => rare.has(each)))
-  hosts.size >= 3 and if hosts.size <= 19 { with_rare == 1 } else { 10 * with_rare <= hosts.size }
+  is_few(with_rare, hosts.size)
 }
 
 test "a value is unusual just if few hosts have one so rare, however many each of them has" (
@@ -52,7 +50,7 @@ test "a value is unusual just if few hosts have one so rare, however many each o
   everyone = hosts + List.filled(if style.has_key { bystanders } else { 0 }, List<Int>())
   text = List.filled_by(everyone.size, index => host_text(style, index, everyone[index])).join("")
   root = reader.parse(text, none)
-  ranking = rank(Place.root(root), Shapes(root))
+  ranking = ranked(root)
   for at in 1..everyone.size {
     unusual = everyone[ranking.siblings[at].place.index].filter(value => is_unusual(hosts, value))
     remarks = notes.on_sibling(ranking, at, is_folded: false)

@@ -1,12 +1,10 @@
-import ./entries { Place }
-import ./ranking { rank }
+import ./ranking_helpers { ranked }
 import ./reader
-import ./shapes { Shapes }
 
 // Describes the fold that follows the first `shown` children of the root.
 fn summary(text: Str, shown: Size) -> Text {
   root = reader.parse(text, none)
-  ranking = rank(Place.root(root), Shapes(root))
+  ranking = ranked(root)
   "{title(ranking, shown)}: {remarks(ranking, shown).join("; ")}"
 }
 

@@ -1,12 +1,8 @@
 // Checks that what a note says is true of the file, on generated siblings.
-import ./entries { Entry, Place }
 import ./notes
-import ./ranking { Ranking, rank }
+import ./ranking_helpers { ranked }
 import ./reader
-import ./shapes { Shapes }
 import ./summaries
-
-fn ranked(root: Entry) -> Ranking { rank(Place.root(root), Shapes(root)) }
 
 type Role = primary | backup | spare
 type Digit = Int where 0 <= it <= 9

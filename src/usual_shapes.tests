@@ -1,10 +1,8 @@
 // Mixes blocks of several names and shapes in any order, and works out from each example's note
 // which shape it was compared with.
-import ./entries { Place }
 import ./notes
-import ./ranking { rank }
+import ./ranking_helpers { ranked }
 import ./reader
-import ./shapes { Shapes }
 
 // An `own` block has a name to itself.
 type Name = own | defaults | host
@@ -43,7 +41,7 @@ test "an example is compared with the commonest shape of its name, and never a r
   blocks = runs.flat_map(((block, copies)) => List.filled(copies, block))
   text = List.filled_by(blocks.size, index => blocks[index].written(index)).join("")
   root = reader.parse(text, none)
-  ranking = rank(Place.root(root), Shapes(root))
+  ranking = ranked(root)
   for at in 0..ranking.groups.size {
     example = blocks[ranking.siblings[at].place.index]
     remarks =
