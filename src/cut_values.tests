@@ -1,10 +1,9 @@
 // Follows `[cut @N]` labels to the end of a long value, on screens of any size.
 import unicode
 import ./entries { Entry }
-import ./folds { Label }
-import ./overview
 import ./reader
-import ./screen { Dimensions, TooNarrow }
+import ./screen { TooNarrow }
+import ./screen_helpers { overview_rows }
 
 // An escape takes more characters on the screen than in the file, and a label may point inside it.
 table Piece | written: Str | shown: Str {
@@ -26,16 +25,14 @@ type Columns = Int where 1 <= it <= 50
 data Terminal { rows: Rows, columns: Columns }
 
 // If the terminal is too narrow, this takes as many columns as the error says are enough.
-fn printed(file: Entry, label: Str, rows: Int, columns: Int) -> List<Text> {
-  opened = Label.parse(label) else panic("the overview printed a label that can't be read")
+fn widened_rows(file: Entry, label: Str, rows: Int, columns: Int) -> List<Text> {
   var used_columns = columns
-  page = overview.draw(file, opened, Dimensions { rows, columns }) catch TooNarrow(e) {
+  lines = overview_rows(file, label, rows, columns) catch TooNarrow(e) {
     expect columns < e.enough_columns <= 20
     used_columns = e.enough_columns
-    overview.draw(file, opened, Dimensions { rows, columns: used_columns })
+    overview_rows(file, label, rows, used_columns)
   }
 
-  lines = page.text().lines().map(line => copy line)
   expect lines.size <= rows and lines.all(line => unicode.display_width(line) <= used_columns)
   lines
 }
@@ -49,12 +46,12 @@ test "the labels of a cut value lead to all of it, once and in order" (
   written = runs.first_items(12).map(((piece, copies)) => piece.written.repeat(copies)).join("")
   shown = runs.first_items(12).map(((piece, copies)) => piece.shown.repeat(copies)).join("")
   file = reader.parse("a 1; key \"{"x".repeat(30)}{written}\";", none)
-  expect printed(file, "@0", 2, 30)[1] == "key \"{"x".repeat(13)}... [cut @2]"
+  expect widened_rows(file, "@0", 2, 30)[1] == "key \"{"x".repeat(13)}... [cut @2]"
 
   var label: Text? = "@2", seen = "", turn = 0
   while label is some(next) {
     terminal = if turn % 2 == 0 { first } else { second }
-    page = printed(file, next, terminal.rows, terminal.columns).join("")
+    page = widened_rows(file, next, terminal.rows, terminal.columns).join("")
     (start, rest) = page.cut_text(" [cut ")
     expect not start.is_empty()
     seen.add(start)
@@ -71,7 +68,7 @@ test "a value is shown in full or has a label, unless that would take over half 
   columns: Columns,
 ) {
   file = reader.parse("key \"{piece.written.repeat(copies)}\";", none)
-  [row] = printed(file, "@0", 1, columns) else panic("there's one row")
+  [row] = widened_rows(file, "@0", 1, columns) else panic("there's one row")
   whole = "key \"{piece.shown.repeat(copies)}\""
   if unicode.display_width(whole) <= columns {
     expect row == whole

@@ -1,10 +1,13 @@
-import ./screen { Extent }
-import ./json_reader
 import ./reader
+import ./screen_helpers { overview_rows }
 
 fn drawn(text: Str, rows: Extent, columns: Extent = 80, open: Str = "@0") -> Text {
-  label = Label.parse(open) else panic("the test's label is valid")
-  draw(json_reader.parse(text).root, label, Dimensions { rows, columns }).text().trim_end()
+  overview_rows(reader.parse(text, :json), open, rows, columns).join("\n")
+}
+
+fn numbered(file: Str, rows: Extent, columns: Extent, open: Str = "@0") -> List<Text> {
+  source = reader.parse_with_lines(file, none)
+  overview_rows(source.root, open, rows, columns, Margin.of(source))
 }
 
 // Fifty hosts, of which one has a setting that the others lack.
@@ -90,12 +93,6 @@ test "an example that just fits on its row is shown whole, like its sibling" {
     [0] \{a: "abcdefgh"}
     [1] \{a: "ijklmnop"}
     """
-}
-
-fn numbered(file: Str, rows: Extent, columns: Extent, open: Str = "@0") -> List<Text> {
-  label = Label.parse(open) else panic("the test's label is valid")
-  source = reader.parse_with_lines(file, none)
-  draw(source.root, label, Dimensions { rows, columns }, Margin.of(source)).lines
 }
 
 test "an entry is opened if the margin leaves no room to show it whole" {

@@ -1,8 +1,6 @@
 // Changes one setting of one host among many, and expects the overview to point it out.
-import ./folds { Label }
-import ./overview
 import ./reader
-import ./screen { Dimensions }
+import ./screen_helpers { overview_rows }
 
 // The ways in which a file can give a setting its name.
 type Style = members | records | nested_records | blocks | statements
@@ -50,8 +48,7 @@ test "the one host with another value gets a row, and a note that gives the valu
   })
 
   root = reader.parse(file_text(style, hosts), none)
-  page = overview.draw(root, Label { number: 0 }, Dimensions { rows: 3, columns: 500 })
-  notes = page.lines.filter_map(line => line.cut_text(" # ").1)
+  notes = overview_rows(root, "@0", 3, 500).filter_map(line => line.cut_text(" # ").1)
   unusual = notes.filter(note => note.contains("(unusual)"))
   expect unusual.size == 1 and unusual[0].count("(unusual)") == 1
   (remark, _) = unusual[0].cut_text("(unusual)")

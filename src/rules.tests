@@ -1,17 +1,11 @@
 // Checks the rules in NOTES.md on generated files, by reading the overview as a user would.
 import json
 import unicode
-import ./folds { Label }
+import ./entries { Entry }
 import ./line_numbers { Margin }
-import ./overview
 import ./reader
-import ./screen { Dimensions, Extent, TooNarrow }
-
-fn printed(file: Str, label: Str, rows: Extent, columns: Extent) -> List<Text> {
-  opened = Label.parse(label) else panic("the overview printed a label that can't be read")
-  text = overview.draw(reader.parse(file, none), opened, Dimensions { rows, columns }).text()
-  text.lines().map(line => copy line)
-}
+import ./screen { TooNarrow }
+import ./screen_helpers { Terminal, overview_rows, read_row }
 
 type Name = a | b | c
 type Copies = Int where 1 <= it <= 7
@@ -48,6 +42,8 @@ fn Writer.add_all(edit self, samples: [Sample], is_object: Bool) {
   @text.add(if is_object { "}" } else { "]" })
 }
 
+fn Writer.root(self) -> Entry { reader.parse(@text, none) }
+
 type Rows = Int where 1 <= it <= 30
 type Columns = Int where 1 <= it <= 100
 
@@ -60,9 +56,9 @@ test "the overview fits the screen, and has no control codes" (
   var file = Writer { allows_text: true }
   file.add_all(samples, true)
   label = "@{number % (file.entries + 1)}"
-  lines = printed(file.text, label, rows, columns) catch TooNarrow(e) {
+  lines = overview_rows(file.root(), label, rows, columns) catch TooNarrow(e) {
     expect columns < e.enough_columns <= 20
-    expect printed(file.text, label, rows, e.enough_columns).size <= rows
+    expect overview_rows(file.root(), label, rows, e.enough_columns).size <= rows
     return
   }
 
@@ -84,38 +80,22 @@ test "the overview fits the screen with a margin too, or says what's enough" (
   file.add_all(samples, true)
   source = reader.parse_with_lines("\n".repeat(each(0, 9999)) + file.text, none)
   margin = Margin.of(source)
-  label = Label { number: number % (file.entries + 1) }
-  var limits = Dimensions { rows, columns }
-  page = overview.draw(source.root, label, limits, margin) catch TooNarrow(e) {
+  label = "@{number % (file.entries + 1)}"
+  var used_columns = Int(columns)
+  lines = overview_rows(source.root, label, rows, columns, margin) catch TooNarrow(e) {
     expect columns < e.enough_columns <= 20 + margin.width
-    limits.columns = e.enough_columns
-    overview.draw(source.root, label, limits, margin)
+    used_columns = e.enough_columns
+    overview_rows(source.root, label, rows, used_columns, margin)
   }
 
-  expect 1 <= page.lines.size <= rows
-  expect page.lines.all(line => unicode.display_width(line) <= limits.columns)
-}
-
-// With one row there's only room for a fold, and with few columns the titles can't be read.
-type UsableRows = Int where 2 <= it <= 30
-type UsableColumns = Int where 40 <= it <= 100
-data Terminal { rows: UsableRows, columns: UsableColumns }
-
-// What a row says, apart from its note.
-data Row { text: Text, hidden: Int = 0, label: Text? = none }
-
-fn read_row(line: Str) -> Row {
-  (whole, _) = line.trim().cut_text(" # ")
-  (before, some(label)) = whole.cut('@') else return Row { text: whole.cut_text(" (1 of").0 }
-  (text, some(count)) = before.trim_suffix(" hidden ").trim_end().cut_last(' ') else panic("{line}")
-  hidden = count[1..].to_int() else panic("{line}")
-  Row { text: text.cut_text(" (1 of").0, hidden, label: label.trim_suffix("]") }
+  expect 1 <= lines.size <= rows
+  expect lines.all(line => unicode.display_width(line) <= used_columns)
 }
 
 // Counts a row's own entry, and those in its brackets.
-fn entries_on(row: Row) -> Int {
-  if row.text.starts_with("...") { return 0 }
-  value = row.text.cut(' ').1 else ""
+fn entries_on(text: Str) -> Int {
+  if text.starts_with("...") { return 0 }
+  value = text.cut(' ').1 else ""
   filled = value.count("[") + value.count("\{") - value.count("[]") - value.count("\{}")
   1 + filled + value.count(",")
 }
@@ -123,7 +103,7 @@ fn entries_on(row: Row) -> Int {
 // Opens a label and every label that it leads to, each on the next terminal. Returns how many
 // entries were seen.
 fn explore(
-  file: Str,
+  root: Entry,
   label: Str,
   terminals: [Terminal],
   turn: Int,
@@ -131,17 +111,20 @@ fn explore(
 ) -> Int {
   terminal = terminals[turn % terminals.size]
   var seen = 0
-  for line in printed(file, label, terminal.rows, terminal.columns) {
+  for line in overview_rows(root, label, terminal.rows, terminal.columns) {
     if line.contains(" entr") { continue }  // the heading
     row = read_row(line)
-    seen += entries_on(row)
-    for word in row.text.split_in(ascii_set(" ,[]\{}")) {
+    (text, _) = row.text.cut_text(" (1 of")
+    seen += entries_on(text)
+    for word in text.split_in(ascii_set(" ,[]\{}")) {
       if word.to_int() is some(serial) and serial >= 1000 { serials.push(serial) }
     }
 
-    if row.label is some(inner) {
-      expect explore(file, inner, terminals, turn + 1, edit serials) == row.hidden
-      seen += row.hidden
+    expect row.tag is not :cut(_)
+    if row.tag is :fold(hidden, inner) {
+      // A user may leave out the @.
+      expect explore(root, inner.trim_prefix("@"), terminals, turn + 1, edit serials) == hidden
+      seen += hidden
     }
   }
 
@@ -156,7 +139,7 @@ test "each fold hides what it says, and the labels lead to every entry once" (
   set_time_limit(120s)
   var file = Writer { allows_text: false }, serials = List<Int>()
   file.add_all(samples, true)
-  expect explore(file.text, "@0", [first, second], 0, edit serials) == file.entries
+  expect explore(file.root(), "@0", [first, second], 0, edit serials) == file.entries
   expect serials.sorted() == file.serials
 }
 
@@ -178,7 +161,7 @@ test "no shape is shown twice while a unique one is hidden" (
   terminal: Terminal,
 ) {
   file = "[{hosts.map(host => host.json()).join(",")}]"
-  shown = printed(file, "@0", terminal.rows, terminal.columns)
+  shown = overview_rows(reader.parse(file, none), "@0", terminal.rows, terminal.columns)
     .filter_map(line => { (try line.strip_prefix("[")).cut(']').0.to_int() })
 
   expect shown.is_sorted() and shown.is_empty() == hosts.is_empty()
@@ -192,17 +175,18 @@ test "no shape is shown twice while a unique one is hidden" (
 test "a file that has no more entries than there are rows isn't folded" (samples: List<Sample>) {
   var file = Writer { allows_text: false }
   file.add_all(samples, true)
-  expect printed(file.text, "@0", file.entries + 1, 1000).all(line => not line.contains("@"))
+  expect overview_rows(file.root(), "@0", file.entries + 1, 1000)
+    .all(line => not line.contains("@"))
 }
 
 test "siblings that each fit on a row aren't folded if each has one" (samples: List<Sample>) {
   var file = Writer { allows_text: false }
   file.add_all(samples, true)
-  rows = max(reader.parse(file.text, none).children.size, 1)
+  rows = max(file.root().children.size, 1)
   with_heading = if rows < 5 { rows } else { rows + 1 }
-  wide = printed(file.text, "@0", with_heading, 10_000)
+  wide = overview_rows(file.root(), "@0", with_heading, 10_000)
   columns = try wide.map(line => line.cut_text(" # ").0.size).max()
-  narrow = printed(file.text, "@0", with_heading, columns)
+  narrow = overview_rows(file.root(), "@0", with_heading, columns)
 
   // An example may be opened to make room for its mark, and then its siblings give up their rows.
   expect narrow.any(line => line.starts_with("  "))

@@ -1,11 +1,8 @@
 import ./reader
+import ./screen_helpers { search_rows }
 
 fn printed(file: Str, wanted: Str, rows: Extent, columns: Extent, open: Str = "@0") -> List<Text> {
-  label = SearchLabel.parse(open) else panic("the test's label is valid")
-  draw(reader.parse_with_lines(file, none), wanted, label, Dimensions {
-    rows,
-    columns,
-  }).screen.lines
+  search_rows(reader.parse_with_lines(file, none), wanted, open, rows, columns)
 }
 
 test "the heading counts the matches that are left, and needs 5 rows" {

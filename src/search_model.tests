@@ -3,12 +3,11 @@
 import json
 import unicode
 import ./entries { Entry, Source }
-import ./folds { SearchLabel }
 import ./model { Sample, count_entries, in_full, shapes_inside, title }
 import ./ranking
 import ./reader { Format }
-import ./screen { Dimensions, TooNarrow }
-import ./search
+import ./screen { TooNarrow }
+import ./screen_helpers { search_rows }
 import ./shapes { Shapes }
 
 data Item { entry: Entry, number: Int, index: Int, parent: Int, path: List<Text>, shape: Text }
@@ -86,11 +85,6 @@ fn Item.row(self, copies: Int, columns: Int) -> Text {
   if note.is_empty() or row.size + 11 > columns { row } else { cut("{row} # {note}", columns) }
 }
 
-fn printed(source: Source, wanted: Str, label: Str, rows: Int, columns: Int) -> List<Text> {
-  opened = SearchLabel.parse(label) else panic("a search printed a label that can't be read")
-  search.draw(source, wanted, opened, Dimensions { rows, columns }).screen.lines
-}
-
 table Wanted | text: Str {
   digit      | "1"
   name       | "A"
@@ -110,7 +104,7 @@ fn follow_labels(source: Source, wanted: Str, part: Str, items: [Item], terminal
   var label: Text = part, done = 0, turn = 0
   loop {
     Terminal { rows, columns } = terminals[turn % terminals.size]
-    lines = printed(source, wanted, label, rows, columns)
+    lines = search_rows(source, wanted, label, rows, columns)
     left = found.size - done
     var expected = List<Text>()
     if rows >= 5 or left == 0 {
@@ -178,10 +172,10 @@ test "a search fits any screen, or says what's enough, and has no control codes"
 
   source = reader.parse_with_lines("\{{written.join(",\n")}}", none)
   var used_columns = Int(columns)
-  lines = printed(source, "日", "@0", rows, columns) catch TooNarrow(e) {
+  lines = search_rows(source, "日", "@0", rows, columns) catch TooNarrow(e) {
     expect columns < e.enough_columns <= 30
     used_columns = e.enough_columns
-    printed(source, "日", "@0", rows, used_columns)
+    search_rows(source, "日", "@0", rows, used_columns)
   }
 
   expect 1 <= lines.size <= rows

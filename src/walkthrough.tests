@@ -1,32 +1,10 @@
 // Reads the overview of a generated file as a user would, and opens every label that it leads to.
 // Each row, and each number on it, has to be what model.tests expects.
 import ./entries { Entry }
-import ./folds { Label }
 import ./line_numbers { Margin, no_margin }
 import ./model { Sample, count_entries, in_full, shapes_inside, title }
-import ./overview
 import ./reader { Format }
-import ./screen { Dimensions }
-
-// With one row there's only room for a fold, and with few columns the titles can't be read.
-type Rows = Int where 2 <= it <= 30
-type Columns = Int where 40 <= it <= 100
-data Terminal { rows: Rows, columns: Columns }
-
-type Tag = plain | fold(Int, Text) | cut(Text)
-
-// What a row says, apart from its note.
-data Row { margin: Text = "", depth: Int, text: Text, tag: Tag }
-
-fn read_row(line: Str) -> Row {
-  depth = (line.size - line.trim_start().size) / 2
-  (whole, _) = line.trim_start().cut_text(" # ")
-  (before, some(after)) = whole.cut('@') else return Row { depth, text: whole, tag: :plain }
-  label = "@{after.trim_suffix("]")}"
-  if before.strip_suffix(" [cut ") is some(text) { return Row { depth, text, tag: :cut(label) } }
-  (text, some(count)) = before.trim_suffix(" hidden ").trim_end().cut_last(' ') else panic("{line}")
-  Row { depth, text, tag: :fold(count[1..].to_int() else panic("{line}"), label) }
-}
+import ./screen_helpers { Row, Terminal, overview_rows, read_row }
 
 fn Row.says(self, text: Str) -> Bool {
   @text == text or (@text.strip_suffix("...") is some(start) and text.starts_with(start))
@@ -135,9 +113,7 @@ fn User.open(edit self, label: Str) -> List<Text> {
   terminal = @terminals[@turn % @terminals.size]
   margin = @margins[@turn % @margins.size]
   @turn += 1
-  opened = Label.parse(label) else panic("the overview printed a label that can't be read")
-  limits = Dimensions { rows: terminal.rows, columns: terminal.columns }
-  overview.draw(@file, opened, limits, margin).text().lines().map(line => copy line)
+  overview_rows(@file, label, terminal.rows, terminal.columns, margin)
 }
 
 fn User.open_fold(edit self, label: Str, take siblings: Siblings) {
@@ -145,7 +121,7 @@ fn User.open_fold(edit self, label: Str, take siblings: Siblings) {
   width = @next_margin_width()
   var lines = @open(label)
   if has_heading { siblings.expect_heading(lines.remove(0)) }
-  rows = lines.map(line => Row { ..read_row(line[width..]), margin: line[..width] })
+  rows = lines.map(line => read_row(line, width))
   @read_section(rows, siblings, 0)
 }
 
