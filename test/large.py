@@ -159,10 +159,11 @@ def test_line_numbers():
 
 
 def test_terminal():
+    save("services.json", json.dumps(services(1_500), indent=1))
     reader, terminal = pty.openpty()
     fcntl.ioctl(terminal, termios.TIOCSWINSZ, struct.pack("HHHH", 10, 50, 0, 0))
-    subprocess.run([PROGRAM, "big.json"], check=True, stdout=terminal, timeout=60)
-    expected = overview("big.json", 9, 50).replace("\n", "\r\n").encode()
+    subprocess.run([PROGRAM, "services.json"], check=True, stdout=terminal, timeout=60)
+    expected = overview("services.json", 9, 50).replace("\n", "\r\n").encode()
     os.close(terminal)
     printed = b""
     while len(printed) < len(expected):
