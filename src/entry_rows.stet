@@ -69,6 +69,8 @@ pub fn Frame.whole(self, place: Place) -> Text? {
 
   text = printable(try wording.whole(place, @max_whole_bytes))
   if @indent.size + width(text) + @mark.size > @room { return none }
+
+  // The indentation and the mark are ASCII, so their sizes are their widths.
   proof plain_text_fits(@indent)
   proof plain_text_fits(@mark)
   @framed(text)

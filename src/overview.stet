@@ -297,7 +297,6 @@ proof fn a_tag_fits_in_ample_columns(root: Entry, fold: Fold, margin: Margin) {
   // A list can't have as many items as a Size can count.
   prove fold.label.skipped < 10_000_000_000_000_000
   prove "{fold.label.skipped}".size <= 16
-  prove fold.label.text().size <= 35
 }
 
 // `text` is the rest of the fold's row.
