@@ -26,8 +26,6 @@ dialect means something else.
 ## Other rules
 
 ### Shapes, and who gets a row
-- An entry is any member, list item, statement or block, at any depth. Comments aren't entries, and
-  aren't shown.
 - A plain value's shape is its name and its kind (string, number, boolean, null or statement), or in
   a lookup table just its kind. A container's is its kind and the set of its children's names and
   shapes. Values, order, how often a child repeats and the container's own name don't count.
@@ -104,6 +102,7 @@ dialect means something else.
 - In both formats CR LF is read as LF everywhere, and so is CR in a file that has no LF. Errors count
   those lines. Any other CR ends no line: it's a space between words, and is kept inside a value.
   In JSON it does end a `//` comment.
+- Comments aren't entries, and aren't shown.
 - A file that's nested more than 10,000 levels deep is refused.
 - A file is JSON if it starts with `[`, `{"` or `{}`, apart from spaces and comments, but not if it
   starts with a `[section]` whose name is just letters, `_` and `-`. JSON may have `#`, `//` and `/*`
