@@ -84,18 +84,24 @@ fn Frame.framed(self, take text: Text) -> Text {
   if @indent.is_empty() and @mark.is_empty() { text } else { @indent + text + @mark }
 }
 
-// A value that has to be cut gets a label too, unless that would take over half of the row.
 fn Frame.cut_value(self, place: Place) -> Text? {
   claim if result is some(text) { fits(text, @room) }
 
   if @room < 0 { return none }
   text = @indent + wording.leaf(place)
-  tag = long_values.tag(Label { number: place.number })
-  if width(printable(text)) <= @room or 2 * tag.size > @columns { return fit(text, @room) }
+  tag = @cut_tag(text, Label { number: place.number }) else return fit(text, @room)
   if tag.size > @room {
     return if @needs_cut_label { none } else { fit(text, @room) }
   }
 
   proof plain_text_fits(tag)
   fit(text, @room - tag.size) + tag
+}
+
+// A value that has to be cut gets a label too, unless that would take over half of the row.
+fn Frame.cut_tag(self, text: Str, label: Label) -> Text? {
+  claim if result is some(found) { is_plain(found) and 2 * found.size <= @columns }
+
+  tag = long_values.tag(label)
+  if width(printable(text)) <= @room or 2 * tag.size > @columns { none } else { tag }
 }
