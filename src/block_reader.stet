@@ -49,9 +49,18 @@ fn deciding_pass(text: Str) -> (Outcome, Pass) {
   (outcome, first) = take run_pass(text, may_run_on: text.has(';'))
   if not first.may_run_on or first.saw_semicolon { return (outcome, first) }
 
+  // The first pass's entries are dropped here, so that two trees are never held at once.
+  first_mistake: scan.ParseError? = match take outcome {
+    :mistake(mistake) => mistake
+    :entries(_) => none
+  }
+
   (by_lines, second) = take run_pass(text, may_run_on: false)
-  does_mistake_stand = outcome is :mistake(_) and (by_lines is :mistake(_) or second.saw_semicolon)
-  if does_mistake_stand { (outcome, first) } else { (by_lines, second) }
+  if first_mistake is some(mistake) and (by_lines is :mistake(_) or second.saw_semicolon) {
+    fail mistake
+  }
+
+  (by_lines, second)
 }
 
 fn run_pass(text: Str, may_run_on: Bool) -> (Outcome, Pass) {
